@@ -1,0 +1,16 @@
+# Notes
+
+## Open questions
+- **Who are "the leaders", and what is "clearly separated"?** Taken as the top `leaders` contributors (1 by default), once each of their error ranges lies wholly above everyone else's. They needn't be separated from each other, and teams aren't ranked.
+- **What does the budget count?** Both subsets scored and pairs of orders. Scores alone wouldn't do, since a small roster soon has every subset cached, and would never spend them.
+- **Does an order count if the budget ends during its reverse?** Taken as no. The two count together, since the standard error is measured over pairs.
+
+## Rules that must always hold
+1. The shares add up to exactly the full score minus the empty score, wherever the run stopped.
+2. A contributor that never changes the score gets exactly zero.
+3. Every order has each contributor once, and teammates are next to each other at every level.
+4. No subset is scored twice.
+5. A run never spends more than its budget.
+6. A run only says that the leaders are separated if nobody else's error range reaches theirs.
+
+## Other rules
