@@ -14,3 +14,5 @@
 6. A run only says that the leaders are separated if nobody else's error range reaches theirs.
 
 ## Other rules
+- Names are compared byte for byte, and a team can't have a contributor's name.
+- A roster or a team may be empty. An empty team's share is zero.

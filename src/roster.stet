@@ -1,0 +1,73 @@
+// Who the contributors are, and how they're grouped into teams.
+//
+// Contributors are numbered from 0 in the order they were listed, so each team is a range of
+// indexes.
+
+// A contributor, or a named team of contributors and smaller teams.
+pub type Member = one(Text) | team(Text, List<Member>)
+
+// A Member, with indexes in place of names.
+pub type Node = one(Size) | team(List<Node>)
+
+// The team has the contributors `from..to`, counting those in its own teams.
+pub data Team { name: Text, from: Size, to: Size }
+
+pub data DuplicateName { name: Text }
+
+DuplicateName is Shown {
+  fn text(self) -> Text { "more than one contributor or team is named \"{@name}\"" }
+}
+
+pub type Roster {
+  pub readonly names: List<Text>,
+  pub readonly teams: List<Team>,
+  internal root: Node,
+  indexes: Map<Text, Size>,
+}
+
+// Makes a roster of contributors and nested teams, which all need different names.
+pub fn Roster.new(members: [Member]) -> Roster fails DuplicateName {
+  var names = List<Text>(), teams = List<Team>()
+  root = number_members(members, edit names, edit teams)
+
+  var seen = Set<Text>()
+  for name in names + teams.map(team => team.name) {
+    if not seen.add(name) { fail DuplicateName { name } }
+  }
+
+  var indexes = Map<Text, Size>()
+  for index, name in names { indexes[name] = index }
+  Roster { names, teams, root, indexes }
+}
+
+// Makes a roster with no teams.
+pub fn Roster.flat(names: [Text]) -> Roster fails DuplicateName {
+  Roster.new(names.map(name => Member.one(name)))
+}
+
+// The number of contributors.
+pub fn Roster.size(self) -> Size { @names.size }
+
+// Returns a contributor's position in `names`.
+pub fn Roster.index_of(self, name: Str) -> Size? { @indexes.get(name) }
+
+// Adds the members' contributors to `names` and their teams to `teams`, and returns their tree.
+fn number_members(members: [Member], edit names: List<Text>, edit teams: List<Team>) -> Node {
+  var parts = List<Node>()
+  for member in members {
+    match member {
+      :one(name) => {
+        parts.push(:one(names.size))
+        names.push(name)
+      }
+      :team(name, inner) => {
+        at = teams.size
+        teams.push(Team { name, from: names.size, to: names.size })
+        parts.push(number_members(inner, edit names, edit teams))
+        teams[at].to = names.size
+      }
+    }
+  }
+
+  :team(parts)
+}
