@@ -16,3 +16,4 @@
 ## Other rules
 - Names are compared byte for byte, and a team can't have a contributor's name.
 - A roster or a team may be empty. An empty team's share is zero.
+- A call of the score function that fails gave no score, so it spends no budget, and that subset may be asked for again.

@@ -1,0 +1,41 @@
+// What a score function is given.
+
+import ./mask { Mask }
+import ./roster { Roster }
+
+// Some of a roster's contributors. It doesn't show the order in which they joined, since a cached
+// score stands for every such order.
+pub type Subset { roster: read Roster, mask: read Mask }
+
+internal fn Subset.new(roster: read Roster, mask: read Mask) -> Subset { Subset { roster, mask } }
+
+// Says whether the named contributor is in the subset. It panics if the roster has no such
+// contributor, since answering false for a misspelled name would silently give wrong shares.
+pub fn Subset.has(self, name: Str) -> Bool {
+  require @roster.index_of(name) is not none
+
+  @mask.has(@roster.index_of(name) else never)
+}
+
+// Says whether the contributor at this position in the roster's `names` is in the subset.
+pub fn Subset.has_index(self, index: Int) -> Bool {
+  require 0 <= index < @roster.names.size
+
+  @mask.has(index)
+}
+
+// Returns the members' positions in the roster's `names`, in ascending order.
+pub fn Subset.indexes(self) -> List<Size> {
+  var indexes = List<Size>()
+  for index in 0..@roster.size() {
+    if @mask.has(index) { indexes.push(index) }
+  }
+
+  indexes
+}
+
+// Returns the members' names, in the roster's order.
+pub fn Subset.names(self) -> List<Text> { @indexes().map(index => @roster.names[index]) }
+
+// The number of members.
+pub fn Subset.size(self) -> Int { @mask.words.sum(word => Int(word.count_ones())) }
