@@ -17,3 +17,4 @@
 - Names are compared byte for byte, and a team can't have a contributor's name.
 - A roster or a team may be empty. An empty team's share is zero.
 - A call of the score function that fails gave no score, so it spends no budget, and that subset may be asked for again.
+- A run goes on after `max_scores` is reached for as long as its orders need only cached subsets.

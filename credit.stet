@@ -1,11 +1,151 @@
 // Estimates each contributor's share of a joint result, by adding the contributors in random orders
 // and averaging what each one adds on joining.
+//
+//     roster = credit.Roster.flat(["tv", "search", "email"])
+//     var rng = random.new(1)
+//     report = credit.estimate(roster, subset => sales(subset), n => rng.below(n))
+//     for share in report.shares { Console.print("{share}") }
 
 pub module
 
-import ./src/roster
+import ./src/cache { Cache }
+import ./src/gains
+import ./src/mask { Mask }
+import ./src/orders
+import ./src/roster as rosters
+import ./src/share as shares
+import ./src/subset as subsets
+import ./src/tally { Tally }
 
-pub type Member = roster.Member
-pub type Roster = roster.Roster
-pub type Team = roster.Team
-pub type DuplicateName = roster.DuplicateName
+pub type Member = rosters.Member
+pub type Roster = rosters.Roster
+pub type Team = rosters.Team
+pub type Subset = subsets.Subset
+pub type Share = shares.Share
+pub type DuplicateName = rosters.DuplicateName
+pub type BadRandomNumber = orders.BadRandomNumber
+
+pub type PairLimit = Int where it >= 1
+pub type RangeWidth = F64 where it > 0.0 and it.is_finite()
+
+pub data Options {
+  // The most subsets to score, or none for no limit.
+  max_scores: Size? = none,
+  // The most pairs to count. A pair is an order and its reverse.
+  max_pairs: PairLimit = 1_000,
+  // How many standard errors an error range reaches on each side of its share.
+  range_width: RangeWidth = 3.0,
+}
+
+// Why a run stopped.
+pub type Stop = scores_spent | pairs_spent
+
+pub data Report {
+  // One share for each contributor, in the roster's order.
+  shares: List<Share>,
+  // One share for each team, which is the sum of its members' shares.
+  teams: List<Share>,
+  stop: Stop,
+  empty_score: Int,
+  full_score: Int,
+  // How many orders were counted, including the reverses.
+  orders: Int,
+  subsets_scored: Int,
+}
+
+// Returns the share of the contributor or team with this name.
+pub fn Report.share(self, name: Str) -> Share? {
+  @shares.first_where(share => share.name == name)
+    else @teams.first_where(team => team.name == name)
+}
+
+// `max_scores` doesn't cover one order and its reverse, which take `needed` scores.
+pub data BudgetTooSmall { needed: Int }
+
+BudgetTooSmall is Shown {
+  fn text(self) -> Text { "max_scores has to be at least {@needed} for this roster" }
+}
+
+// Samples orders until the options say to stop, and returns the shares.
+//
+// `score` gives a subset's score, and is never asked for one that it has already given. `below(n)`
+// gives a random number from 0 to `n - 1`.
+pub fn estimate<E>(
+  roster: Roster,
+  score: fn(Subset) -> Int fails E,
+  below: fn(Int) -> Int,
+  options: Options = Options {},
+) -> Report fails BudgetTooSmall | BadRandomNumber | E {
+  var sampler = Sampler.new(roster)
+  sampler.run(score, below, options)
+}
+
+// An estimate that can be continued, with a larger budget or after the score function has failed.
+pub type Sampler {
+  roster: Roster,
+  cache: Cache,
+  tally: Tally,
+  // An order whose pair was interrupted. The next run finishes it, since drawing another would
+  // favor the orders that are cheap to score.
+  unfinished: List<Size>?,
+}
+
+pub fn Sampler.new(take roster: Roster) -> Sampler {
+  Sampler { tally: Tally.new(roster), roster, cache: Cache.new(), unfinished: none }
+}
+
+// Like `estimate`, but carries on from this sampler's earlier runs, so `score` has to be the same
+// function each time. The limits in `options` are for all the runs together.
+pub fn Sampler.run<E>(
+  edit self,
+  score: fn(Subset) -> Int fails E,
+  below: fn(Int) -> Int,
+  options: Options = Options {},
+) -> Report fails BudgetTooSmall | BadRandomNumber | E {
+  // An order and its reverse have only the empty and the full subset in common.
+  needed = max(2 * @roster.size(), 1)
+  if options.max_scores is some(limit) and limit < needed { fail BudgetTooSmall { needed } }
+
+  loop {
+    if @tally.pairs >= options.max_pairs { return @report(:pairs_spent, options) }
+    if not @sample_pair(score, below, options.max_scores) { return @report(:scores_spent, options) }
+  }
+}
+
+// Counts one more order and its reverse. Returns false, and counts neither, if the budget ends
+// first.
+fn Sampler.sample_pair<E>(
+  edit self,
+  score: fn(Subset) -> Int fails E,
+  below: fn(Int) -> Int,
+  max_scores: Size?,
+) -> Bool fails BadRandomNumber | E {
+  order = @unfinished.take() else orders.draw(@roster, below)
+  @unfinished = order
+
+  forward = gains.along(order, @roster, edit @cache, max_scores, score) else return false
+  backward =
+    gains.along(order.reversed(), @roster, edit @cache, max_scores, score) else return false
+  @tally.add_pair(@roster, forward, backward)
+  @unfinished = none
+  true
+}
+
+fn Sampler.report(self, stop: Stop, options: Options) -> Report {
+  require @tally.pairs > 0
+
+  width = options.range_width
+  Report {
+    shares: List.filled_by(@roster.size(), at => {
+      shares.from_series(@roster.names[at], @tally.contributors[at], width)
+    }),
+    teams: List.filled_by(@roster.teams.size, at => {
+      shares.from_series(@roster.teams[at].name, @tally.teams[at], width)
+    }),
+    stop,
+    empty_score: @cache.scores[Mask.empty(@roster.size())],
+    full_score: @cache.scores[Mask.full(@roster.size())],
+    orders: 2 * @tally.pairs,
+    subsets_scored: @cache.scores.size,
+  }
+}

@@ -13,7 +13,7 @@ pub data Share {
 }
 
 // `range_width` is the margin, in standard errors.
-internal fn Share.of(take name: Text, series: Series, range_width: F64) -> Share {
+pub fn from_series(take name: Text, series: Series, range_width: F64) -> Share {
   standard_error = series.standard_error()
   Share {
     name,

@@ -1,0 +1,18 @@
+// Rosters and score functions for the other tests.
+
+import credit { Options, Report, Roster, Subset }
+import random
+
+pub fn numbered(count: Size) -> Roster { Roster.flat(List.filled_by(count, index => "c{index}")) }
+
+// A score with no pattern, anywhere in Int's range.
+pub fn arbitrary_score(indexes: [Size], seed: Int) -> Int {
+  var state = random.new(seed)
+  for index in indexes { state = random.stream(state.next(), index) }
+  Int.wrap(state.next())
+}
+
+pub fn seeded(roster: Roster, seed: Int, options: Options, score: fn(Subset) -> Int) -> Report {
+  var rng = random.new(seed)
+  credit.estimate(roster, score, n => rng.below(n), options)
+}
