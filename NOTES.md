@@ -18,3 +18,4 @@
 - A roster or a team may be empty. An empty team's share is zero.
 - A call of the score function that fails gave no score, so it spends no budget, and that subset may be asked for again.
 - A run goes on after `max_scores` is reached for as long as its orders need only cached subsets.
+- If `leaders` is the whole roster or more, there's nobody to separate them from, and the run uses its budget.

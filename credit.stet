@@ -10,6 +10,7 @@ pub module
 
 import ./src/cache { Cache }
 import ./src/gains
+import ./src/leaders
 import ./src/mask { Mask }
 import ./src/orders
 import ./src/roster as rosters
@@ -35,10 +36,15 @@ pub data Options {
   max_pairs: PairLimit = 1_000,
   // How many standard errors an error range reaches on each side of its share.
   range_width: RangeWidth = 3.0,
+  // Stop once this many contributors have error ranges wholly above all the others'. With 0, the
+  // run always goes on until its budget is spent.
+  leaders: Size = 1,
+  // The pairs to count before stopping for that, since a few may agree by luck.
+  min_pairs: Size = 30,
 }
 
 // Why a run stopped.
-pub type Stop = scores_spent | pairs_spent
+pub type Stop = separated | scores_spent | pairs_spent
 
 pub data Report {
   // One share for each contributor, in the roster's order.
@@ -58,6 +64,9 @@ pub fn Report.share(self, name: Str) -> Share? {
   @shares.first_where(share => share.name == name)
     else @teams.first_where(team => team.name == name)
 }
+
+// Returns the contributors' shares, largest first. Ties keep the roster's order.
+pub fn Report.ranked(self) -> List<Share> { @shares.sorted_by(share => -share.total) }
 
 // `max_scores` doesn't cover one order and its reverse, which take `needed` scores.
 pub data BudgetTooSmall { needed: Int }
@@ -107,9 +116,16 @@ pub fn Sampler.run<E>(
   if options.max_scores is some(limit) and limit < needed { fail BudgetTooSmall { needed } }
 
   loop {
+    if @has_clear_leaders(options) { return @report(:separated, options) }
     if @tally.pairs >= options.max_pairs { return @report(:pairs_spent, options) }
     if not @sample_pair(score, below, options.max_scores) { return @report(:scores_spent, options) }
   }
+}
+
+fn Sampler.has_clear_leaders(self, options: Options) -> Bool {
+  // It takes two pairs to measure an error at all.
+  @tally.pairs >= max(options.min_pairs, 2)
+    and leaders.are_separated(@tally.contributors, options.leaders, options.range_width)
 }
 
 // Counts one more order and its reverse. Returns false, and counts neither, if the budget ends
