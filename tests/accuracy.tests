@@ -1,0 +1,77 @@
+// Compares the estimates and their errors with exact answers.
+
+import credit { Options, Roster }
+import ../src/helpers { roster_of }
+import ./games { arbitrary_score, numbered, seeded }
+
+fn all_orders(count: Size) -> List<List<Size>> {
+  var orders: List<List<Size>> = [[]]
+  for next in 0..count {
+    orders = orders.flat_map(order => {
+      List.filled_by(order.size + 1, at => order[..at] + [Size(next)] + order[at..])
+    })
+  }
+
+  orders
+}
+
+// The positions in an order of a contributor, or of a team's members.
+fn positions(roster: Roster, order: [Size], name: Str) -> List<Int> {
+  List.filled_by(order.size, at => at).filter(at => roster.names[order[at]].starts_with(name))
+}
+
+// The definition: the mean gain over every order that has each team's members adjacent.
+fn exact_share(roster: Roster, name: Str) -> F64 {
+  allowed = all_orders(roster.size()).filter(order => roster.teams.all(team => {
+    places = positions(roster, order, team.name)
+    places.last() == places[0] + places.size - 1
+  }))
+
+  total = allowed.sum(order => {
+    places = positions(roster, order, name)
+    score(order[..places[0] + places.size].sorted()) - score(order[..places[0]].sorted())
+  })
+
+  F64(total) / F64(allowed.size)
+}
+
+fn score(indexes: [Size]) -> Int { arbitrary_score(indexes, 5) % 1_000 }
+
+test "the exact share is within two standard errors about 95% of the time" {
+  roster = if each(false, true) {
+    roster_of([:one, :team([:one, :team([:one, :one]), :one]), :one])
+  } else {
+    roster_of([:one, :one, :one, :one, :one])
+  }
+
+  // These gains are skewed, so it takes this many pairs for their mean to be close to normal.
+  options = Options { max_pairs: 200, leaders: 0, range_width: 2.0 }
+  reports = List.filled_by(400, seed => seeded(roster, seed, options, s => score(s.indexes())))
+  for name in roster.names + roster.teams.map(team => team.name) {
+    exact = exact_share(roster, name)
+    hits = reports.count(report => report.share(name) is some(s) and s.low() <= exact <= s.high())
+
+    // 380 are expected, give or take 4.4.
+    expect 365 <= hits <= 395
+  }
+}
+
+test "teaming up changes the shares of a majority vote" {
+  options = Options { max_pairs: 2_000, leaders: 0 }
+  apart = seeded(numbered(3), 1, options, s => if s.size() >= 2 { 60 } else { 0 })
+  expect apart.shares.all(share => share.value().is_near(20.0, 2.0))
+
+  // The outsider can't be second, so it never casts the deciding vote.
+  bloc = Roster.new([:team("bloc", [:one("a"), :one("b")]), :one("c")])
+  together = seeded(bloc, 1, options, s => if s.size() >= 2 { 60 } else { 0 })
+  expect together.share("bloc")?.value() == 60.0 and together.share("c")?.total == 0
+  expect together.share("nobody") is none
+}
+
+test "reversing makes one pair exact, if contributors only interact in twos" (seed: Int) {
+  report = seeded(Roster.flat(["a", "b", "c"]), seed, Options { max_pairs: 1 }, s => {
+    (if s.has("a") { 10 } else { 0 }) + (if s.has("a") and s.has("c") { -5 } else { 0 })
+  })
+
+  expect report.shares.map(share => share.value()) == [7.5, 0.0, -2.5]
+}
