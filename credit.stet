@@ -34,8 +34,9 @@ pub data Options {
   max_scores: Size? = none,
   // The most pairs to count. A pair is an order and its reverse.
   max_pairs: PairLimit = 1_000,
-  // How many standard errors an error range reaches on each side of its share.
-  range_width: RangeWidth = 3.0,
+  // How many standard errors an error range reaches on each side of its share. The default is wide
+  // because the leaders are checked after every pair, which gives luck many chances.
+  range_width: RangeWidth = 4.0,
   // Stop once this many contributors have error ranges wholly above all the others'. With 0, the
   // run always goes on until its budget is spent.
   leaders: Size = 1,

@@ -75,3 +75,16 @@ test "reversing makes one pair exact, if contributors only interact in twos" (se
 
   expect report.shares.map(share => share.value()) == [7.5, 0.0, -2.5]
 }
+
+// Looking after every pair gives luck many chances, and this is the hardest case: whatever one of
+// the two gains, the other loses.
+test "with the default options, two equal leaders are seldom told apart" {
+  roster = Roster.new([:team("bloc", [:one("a"), :one("b")]), :one("c")])
+  var mistakes = 0
+  for seed in 0..200 {
+    report = seeded(roster, seed, Options {}, s => if s.size() >= 2 { 60 } else { 0 })
+    if report.stop is :separated { mistakes += 1 }
+  }
+
+  expect mistakes <= 3
+}
