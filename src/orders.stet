@@ -1,5 +1,7 @@
 // Draws random orders in which teammates are adjacent.
 
+part lemmas/orders
+
 import ./roster { Node, Roster }
 
 // The source of random numbers was asked for one from 0 to `limit - 1`, and gave `number`.
@@ -11,9 +13,27 @@ BadRandomNumber is Shown {
   }
 }
 
+// Says whether `members` fill one unbroken stretch of `order`, starting at `start`.
+spec fn are_adjacent_at(members: [Int], order: [Int], start: Int) -> Bool {
+  0 <= start <= order.size - members.size
+    and is_permutation(order[start..start + members.size], members)
+}
+
+// Says whether the node's contributors are adjacent, and so are those of every team inside it.
+spec fn stays_together(node: Node, order: [Int]) -> Bool {
+  (any start in 0..=order.size { are_adjacent_at(node.contributors(), order, start) })
+    and match node {
+      :one(_) => true
+      :team(parts) => every part in parts { stays_together(part, order) }
+    }
+}
+
 // Returns the contributors' indexes in a random order. If `below` is fair, every order that keeps
 // the teams together is equally likely.
 pub fn draw(roster: Roster, below: fn(Int) -> Int) -> List<Size> fails BadRandomNumber {
+  claim if succeeds { is_permutation(result, range_list(0, roster.size())) }
+  claim if succeeds { stays_together(roster.root, result) }
+
   var order = List<Size>()
   append_shuffled(roster.root, edit order, below)
   order
@@ -21,16 +41,45 @@ pub fn draw(roster: Roster, below: fn(Int) -> Int) -> List<Size> fails BadRandom
 
 fn append_shuffled(node: Node, edit order: List<Size>, below: fn(Int) -> Int)
     fails BadRandomNumber {
+  claim (old order).is_prefix_of(order)
+  claim if succeeds { is_permutation(order[old order.size..], node.contributors()) }
+  claim if succeeds { stays_together(node, order) }
+
   match node {
     :one(contributor) => order.push(contributor)
-    :team(parts) => for pick in shuffled_indexes(parts.size, below) {
-      append_shuffled(parts[pick], edit order, below)
+    :team(parts) => {
+      picks = shuffled_indexes(parts.size, below)
+      spec shuffled = picks.map(pick => parts[pick])
+      proof picking_reorders(parts, picks)
+
+      for done, pick in picks {
+        invariant (old order).is_prefix_of(order)
+        invariant is_permutation(order[old order.size..], contributors_of(shuffled[..done]))
+        invariant every part in shuffled[..done] { stays_together(part, order) }
+
+        spec earlier = order
+        append_shuffled(parts[pick], edit order, below)
+        proof one_more_part(shuffled, done, old order.size, earlier, order)
+      }
+
+      proof reordering_keeps_contributors(shuffled, parts)
+      proof permutation_transitive(
+        order[old order.size..],
+        contributors_of(shuffled),
+        contributors_of(parts),
+      )
+      proof permutation_all(parts, shuffled, part => stays_together(part, order))
     }
   }
+
+  proof permutation_size(order[old order.size..], node.contributors())
+  prove are_adjacent_at(node.contributors(), order, old order.size)
 }
 
 // The Fisher-Yates shuffle. `Rng.shuffle` would tie callers to one generator.
 fn shuffled_indexes(count: Size, below: fn(Int) -> Int) -> List<Int> fails BadRandomNumber {
+  claim if succeeds { is_permutation(result, range_list(0, count)) }
+
   var indexes = List.filled_by(count, index => index)
   for last in 1..count {
     limit = last + 1

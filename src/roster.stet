@@ -9,6 +9,14 @@ pub type Member = one(Text) | team(Text, List<Member>)
 // A Member, with indexes in place of names.
 pub type Node = one(Size) | team(List<Node>)
 
+// The contributors under a node, as they were listed.
+pub spec fn Node.contributors(self) -> [Int] {
+  match self {
+    :one(index) => [index]
+    :team(parts) => parts.flat_map(part => part.contributors())
+  }
+}
+
 // The team has the contributors `from..to`, counting those in its own teams.
 pub data Team { name: Text, from: Size, to: Size }
 
@@ -21,9 +29,10 @@ DuplicateName is Shown {
 pub type Roster {
   pub readonly names: List<Text>,
   pub readonly teams: List<Team>,
-  internal root: Node,
+  internal readonly root: Node,
   indexes: Map<Text, Size>,
 }
+  claim @root.contributors() == range_list(0, @names.size)
 
 // Makes a roster of contributors and nested teams, which all need different names.
 pub fn Roster.new(members: [Member]) -> Roster fails DuplicateName {
@@ -53,8 +62,14 @@ pub fn Roster.index_of(self, name: Str) -> Size? { @indexes.get(name) }
 
 // Adds the members' contributors to `names` and their teams to `teams`, and returns their tree.
 fn number_members(members: [Member], edit names: List<Text>, edit teams: List<Team>) -> Node {
+  claim names.size >= old names.size
+  claim result.contributors() == range_list(old names.size, names.size)
+
   var parts = List<Node>()
   for member in members {
+    invariant names.size >= old names.size
+    invariant parts.flat_map(part => part.contributors()) == range_list(old names.size, names.size)
+
     match member {
       :one(name) => {
         parts.push(:one(names.size))

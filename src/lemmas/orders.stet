@@ -1,0 +1,85 @@
+// Why shuffling each team's parts gives an order that has everyone, with the teams together.
+
+part of orders
+
+spec fn contributors_of(parts: [Node]) -> [Int] { parts.flat_map(part => part.contributors()) }
+
+proof fn picking_reorders(parts: [Node], picks: [Int]) {
+  require is_permutation(picks, range_list(0, parts.size))
+  require every pick in picks { 0 <= pick < parts.size }
+  claim is_permutation(picks.map(pick => parts[pick]), parts)
+
+  permutation_map(picks, range_list(0, parts.size), pick => parts.get(pick) else Node.one(0))
+  prove range_list(0, parts.size).map(pick => parts.get(pick) else Node.one(0)) == parts
+  prove picks.map(pick => parts.get(pick) else Node.one(0)) == picks.map(pick => parts[pick])
+}
+
+proof fn counting_by_part(parts: [Node], contributor: Int) {
+  claim contributors_of(parts).count_of(contributor)
+    == parts.sum(part => part.contributors().count_of(contributor))
+
+  if parts.size > 0 { counting_by_part(parts[..parts.size - 1], contributor) }
+}
+
+proof fn reordering_keeps_contributors(shuffled: [Node], parts: [Node]) {
+  require is_permutation(shuffled, parts)
+  claim is_permutation(contributors_of(shuffled), contributors_of(parts))
+
+  prove every contributor in contributors_of(shuffled) + contributors_of(parts) {
+    contributors_of(shuffled).count_of(contributor) == contributors_of(parts).count_of(contributor)
+  } by {
+    counting_by_part(shuffled, contributor)
+    counting_by_part(parts, contributor)
+    permutation_sum(shuffled, parts, part => part.contributors().count_of(contributor))
+  }
+}
+
+proof fn joining_permutations(a: [Int], b: [Int], c: [Int], d: [Int]) {
+  require is_permutation(a, b), is_permutation(c, d)
+  claim is_permutation(a + c, b + d)
+
+  prove every x in (a + c) + (b + d) { (a + c).count_of(x) == (b + d).count_of(x) } by {
+    permutation_count_of(a, b, x)
+    permutation_count_of(c, d, x)
+  }
+}
+
+// The step of the loop over a team's parts, which begin at `start` in the order.
+proof fn one_more_part(parts: [Node], done: Int, start: Int, order: [Int], longer: [Int]) {
+  require 0 <= done < parts.size, 0 <= start <= order.size, order.is_prefix_of(longer)
+  require is_permutation(order[start..], contributors_of(parts[..done]))
+  require is_permutation(longer[order.size..], parts[done].contributors())
+  require every part in parts[..done] { stays_together(part, order) }
+  claim is_permutation(longer[start..], contributors_of(parts[..done + 1]))
+  claim every part in parts[..done] { stays_together(part, longer) }
+
+  joining_permutations(
+    order[start..],
+    contributors_of(parts[..done]),
+    longer[order.size..],
+    parts[done].contributors(),
+  )
+  prove longer[start..] == order[start..] + longer[order.size..]
+  prove contributors_of(parts[..done + 1])
+    == contributors_of(parts[..done]) + parts[done].contributors()
+  prove every part in parts[..done] { stays_together(part, longer) } by {
+    appending_splits_no_team(part, order, longer)
+  }
+}
+
+proof fn appending_splits_no_team(node: Node, order: [Int], longer: [Int]) {
+  require stays_together(node, order), order.is_prefix_of(longer)
+  claim stays_together(node, longer)
+
+  prove every start in 0..=order.size {
+    if are_adjacent_at(node.contributors(), order, start) {
+      are_adjacent_at(node.contributors(), longer, start)
+    }
+  }
+
+  if node is :team(parts) {
+    prove every part in parts { stays_together(part, longer) } by {
+      appending_splits_no_team(part, order, longer)
+    }
+  }
+}
