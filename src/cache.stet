@@ -6,6 +6,16 @@ import ./subset { Subset }
 
 pub type Cache { pub readonly scores: Map<Mask, Int> }
 
+// Says whether every score in `earlier` is still here.
+pub spec fn Cache.extends(self, earlier: Cache) -> Bool {
+  every mask, value in earlier.scores { @scores.get(mask) == value }
+}
+
+// Says whether any scores that were added since `earlier` were within the budget.
+pub spec fn Cache.kept_budget(self, earlier: Cache, max_scores: Size?) -> Bool {
+  if max_scores is some(limit) { @scores.size <= max(limit, earlier.scores.size) }
+}
+
 pub fn Cache.new() -> Cache { Cache { scores: Map() } }
 
 // Returns a subset's score, and only calls `score` if it isn't known yet. Returns none if that
@@ -17,10 +27,25 @@ pub fn Cache.score<E>(
   max_scores: Size?,
   score: fn(Subset) -> Int fails E,
 ) -> Int? fails E {
+  claim if (old @scores).has(mask) { ask never called } except [score]
+  claim every ask(_, asked, _) returned value {
+    asked == mask and @scores.get(mask) == value
+  } except [score]
+
+  claim if succeeds { @scores.size == old @scores.size + ask.calls.size } except [score]
+  claim if succeeds and result is some(value) { @scores.get(mask) == value }
+  claim if succeeds and result is none { max_scores is some(limit) and @scores.size >= limit }
+  claim @extends(old self) and @kept_budget(old self, max_scores)
+
   if @scores.get(mask) is some(known) { return known }
   if max_scores is some(limit) and @scores.size >= limit { return none }
 
-  value = score(Subset.new(roster, mask))
+  value = ask(roster, mask, score)
   @scores[mask] = value
   value
+}
+
+// This gives the call a name that claims can use.
+fn ask<E>(roster: Roster, mask: Mask, score: fn(Subset) -> Int fails E) -> Int fails E {
+  score(Subset.new(roster, mask))
 }

@@ -3,16 +3,65 @@
 
 pub data Mask { words: List<u64> }
 
+// Like `has`, but for any number.
+pub spec fn Mask.holds(self, index: Int) -> Bool {
+  0 <= index < 64 * @words.size and has_bit(@words[index / 64], index % 64)
+}
+
 // Returns an empty set with room for `count` contributors.
-pub fn Mask.empty(count: Size) -> Mask { Mask { words: List.filled(count.ceil_div(64), u64(0)) } }
+pub fn Mask.empty(count: Size) -> Mask {
+  claim result.words.size == count.ceil_div(64)
+  claim every index: Int { not result.holds(index) }
+
+  Mask { words: List.filled(count.ceil_div(64), u64(0)) }
+}
 
 // Returns the set of all `count` contributors.
 pub fn Mask.full(count: Size) -> Mask {
+  claim result.words.size == count.ceil_div(64)
+  claim every index: Int { result.holds(index) == (0 <= index < count) }
+
   var mask = Mask.empty(count)
-  for index in 0..count { mask.add(index) }
+  for index in 0..count {
+    invariant mask.words.size == count.ceil_div(64)
+    invariant every other: Int { mask.holds(other) == (0 <= other < index) }
+
+    mask.add(index)
+  }
+
   mask
 }
 
-pub fn Mask.has(self, index: Size) -> Bool { (@words[index / 64] >> (index % 64)) & 1 == 1 }
+pub fn Mask.has(self, index: Size) -> Bool {
+  claim result == @holds(index)
 
-pub fn Mask.add(edit self, index: Size) { @words[index / 64] |= u64(1) << (index % 64) }
+  (@words[index / 64] >> (index % 64)) & 1 == 1
+}
+
+pub fn Mask.add(edit self, index: Size) {
+  claim @words.size == old @words.size
+  claim every other: Int { @holds(other) == ((old self).holds(other) or other == index) }
+
+  proof set_bit_if(@words.get(index / 64) else 0, index % 64, true)
+  @words[index / 64] |= u64(1) << (index % 64)
+}
+
+// A subset has only one key, so it can't be cached twice.
+pub proof fn same_members_are_equal(a: Mask, b: Mask) {
+  require a.words.size == b.words.size
+  require every index: Int { a.holds(index) == b.holds(index) }
+  claim a == b
+
+  prove every at in 0..a.words.size { a.words[at] == b.words[at] } by {
+    prove every bit in 0..64 { has_bit(a.words[at], bit) == has_bit(b.words[at], bit) } by {
+      prove a.holds(64 * at + bit) == b.holds(64 * at + bit)
+    }
+
+    same_bits_are_equal(a.words[at], b.words[at])
+  }
+}
+
+proof fn same_bits_are_equal(a: u64, b: u64) {
+  require every bit in 0..64 { has_bit(a, bit) == has_bit(b, bit) }
+  claim a == b by bits
+}
