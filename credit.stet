@@ -11,7 +11,6 @@ pub module
 import ./src/cache { Cache }
 import ./src/gains
 import ./src/leaders
-import ./src/mask { Mask }
 import ./src/orders
 import ./src/roster as rosters
 import ./src/share as shares
@@ -60,6 +59,13 @@ pub data Report {
   subsets_scored: Int,
 }
 
+// Says whether the shares, as exact fractions, add up to the full score minus the empty score.
+pub spec fn Report.adds_up(self) -> Bool {
+  @orders > 0
+    and (every share in @shares { share.orders == @orders })
+    and @shares.sum(share => share.total) == @orders * (@full_score - @empty_score)
+}
+
 // Returns the share of the contributor or team with this name.
 pub fn Report.share(self, name: Str) -> Share? {
   @shares.first_where(share => share.name == name)
@@ -86,6 +92,10 @@ pub fn estimate<E>(
   below: fn(Int) -> Int,
   options: Options = Options {},
 ) -> Report fails BudgetTooSmall | BadRandomNumber | E {
+  claim if succeeds { result.adds_up() and result.shares.size == roster.size() }
+  claim if succeeds and options.max_scores is some(limit) { result.subsets_scored <= limit }
+  claim if succeeds { result.orders <= 2 * options.max_pairs }
+
   var sampler = Sampler.new(roster)
   sampler.run(score, below, options)
 }
@@ -99,6 +109,13 @@ pub type Sampler {
   // favor the orders that are cheap to score.
   unfinished: List<Size>?,
 }
+  claim if @unfinished is some(order) { is_permutation(order, range_list(0, @roster.size())) }
+  claim @tally.contributors.size == @roster.size()
+  claim if @tally.pairs == 0 {
+    @tally.total() == 0
+  } else {
+    @cache.explains(@roster, 2 * @tally.pairs, @tally.total())
+  }
 
 pub fn Sampler.new(take roster: Roster) -> Sampler {
   Sampler { tally: Tally.new(roster), roster, cache: Cache.new(), unfinished: none }
@@ -112,11 +129,22 @@ pub fn Sampler.run<E>(
   below: fn(Int) -> Int,
   options: Options = Options {},
 ) -> Report fails BudgetTooSmall | BadRandomNumber | E {
+  claim if succeeds { result.adds_up() and result.shares.size == @roster.size() }
+  claim if succeeds {
+    result.subsets_scored == @cache.scores.size and result.orders == 2 * @tally.pairs
+  }
+
+  claim @cache.extends(old @cache) and @cache.kept_budget(old @cache, options.max_scores)
+  claim @tally.pairs <= max(options.max_pairs, old @tally.pairs)
+
   // An order and its reverse have only the empty and the full subset in common.
   needed = max(2 * @roster.size(), 1)
   if options.max_scores is some(limit) and limit < needed { fail BudgetTooSmall { needed } }
 
   loop {
+    invariant @cache.extends(old @cache) and @cache.kept_budget(old @cache, options.max_scores)
+    invariant @tally.pairs <= max(options.max_pairs, old @tally.pairs)
+
     if @has_clear_leaders(options) { return @report(:separated, options) }
     if @tally.pairs >= options.max_pairs { return @report(:pairs_spent, options) }
     if not @sample_pair(score, below, options.max_scores) { return @report(:scores_spent, options) }
@@ -137,6 +165,9 @@ fn Sampler.sample_pair<E>(
   below: fn(Int) -> Int,
   max_scores: Size?,
 ) -> Bool fails BadRandomNumber | E {
+  claim @cache.extends(old @cache) and @cache.kept_budget(old @cache, max_scores)
+  claim @tally.pairs == old @tally.pairs + if succeeds and result { 1 } else { 0 }
+
   order = @unfinished.take() else orders.draw(@roster, below)
   @unfinished = order
 
@@ -150,7 +181,9 @@ fn Sampler.sample_pair<E>(
 
 fn Sampler.report(self, stop: Stop, options: Options) -> Report {
   require @tally.pairs > 0
+  claim result.adds_up() and result.shares.size == @roster.size()
 
+  (empty_score, full_score) = @cache.end_scores(@roster)
   width = options.range_width
   Report {
     shares: List.filled_by(@roster.size(), at => {
@@ -160,8 +193,8 @@ fn Sampler.report(self, stop: Stop, options: Options) -> Report {
       shares.from_series(@roster.teams[at].name, @tally.teams[at], width)
     }),
     stop,
-    empty_score: @cache.scores[Mask.empty(@roster.size())],
-    full_score: @cache.scores[Mask.full(@roster.size())],
+    empty_score,
+    full_score,
     orders: 2 * @tally.pairs,
     subsets_scored: @cache.scores.size,
   }

@@ -16,6 +16,13 @@ pub spec fn Cache.kept_budget(self, earlier: Cache, max_scores: Size?) -> Bool {
   if max_scores is some(limit) { @scores.size <= max(limit, earlier.scores.size) }
 }
 
+// Says whether `total` is `times` the full score minus the empty score.
+pub spec fn Cache.explains(self, roster: Roster, times: Int, total: Int) -> Bool {
+  @scores.get(roster.nobody) is some(empty)
+    and @scores.get(roster.everyone) is some(full)
+    and total == times * (full - empty)
+}
+
 pub fn Cache.new() -> Cache { Cache { scores: Map() } }
 
 // Returns a subset's score, and only calls `score` if it isn't known yet. Returns none if that
@@ -43,6 +50,11 @@ pub fn Cache.score<E>(
   value = ask(roster, mask, score)
   @scores[mask] = value
   value
+}
+
+// Returns the empty score and the full score, which are known once any order is complete.
+pub fn Cache.end_scores(self, roster: Roster) -> (Int, Int) {
+  (@scores[roster.nobody], @scores[roster.everyone])
 }
 
 // This gives the call a name that claims can use.

@@ -1,7 +1,7 @@
 // Walks through one order, and finds what each contributor adds on joining.
 
 import ./cache { Cache }
-import ./mask { Mask }
+import ./mask { same_members_are_equal }
 import ./roster { Roster }
 import ./subset { Subset }
 
@@ -13,15 +13,53 @@ pub fn along<E>(
   max_scores: Size?,
   score: fn(Subset) -> Int fails E,
 ) -> List<i128>? fails E {
+  proved require is_permutation(order, range_list(0, roster.size()))
+  claim cache.extends(old cache) and cache.kept_budget(old cache, max_scores)
+  claim if succeeds and result is some(found) {
+    found.size == roster.size() and cache.explains(roster, 1, found.sum())
+  }
+
+  proof has_everyone_once(order, roster.size())
+
   var gains = List.filled(roster.size(), i128(0))
-  var joined = Mask.empty(roster.size())
+  var joined = copy roster.nobody
   var previous = try cache.score(roster, joined, max_scores, score)
-  for contributor in order {
+  spec empty = previous
+  for done, contributor in order {
+    invariant cache.extends(old cache) and cache.kept_budget(old cache, max_scores)
+    invariant cache.scores.get(roster.nobody) == empty
+    invariant cache.scores.get(joined) == previous
+    invariant joined.words.size == roster.nobody.words.size
+    invariant every index: Int {
+      joined.holds(index) == any at in 0..done { order[at] == index }
+    }
+
+    invariant gains.size == roster.size() and gains.sum() == previous - empty
+    invariant every at in done..order.size { gains[order[at]] == 0 }
+
     joined.add(contributor)
     current = try cache.score(roster, joined, max_scores, score)
     gains[contributor] = i128(current) - previous
     previous = current
   }
 
+  proof same_members_are_equal(joined, roster.everyone)
   gains
+}
+
+proof fn has_everyone_once(order: [Int], count: Int) {
+  require count >= 0, is_permutation(order, range_list(0, count))
+  claim order.size == count
+  claim every index in order { 0 <= index < count }
+  claim every index in 0..count {
+    any at in 0..count { order[at] == index }
+  }
+
+  claim every at in 0..count {
+    every earlier in 0..at { order[earlier] != order[at] }
+  }
+
+  permutation_size(order, range_list(0, count))
+  permutation_has_same_items(order, range_list(0, count))
+  permutation_distinct(order, range_list(0, count), index => index)
 }

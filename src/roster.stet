@@ -3,6 +3,8 @@
 // Contributors are numbered from 0 in the order they were listed, so each team is a range of
 // indexes.
 
+import ./mask { Mask }
+
 // A contributor, or a named team of contributors and smaller teams.
 pub type Member = one(Text) | team(Text, List<Member>)
 
@@ -30,8 +32,13 @@ pub type Roster {
   pub readonly names: List<Text>,
   pub readonly teams: List<Team>,
   internal readonly root: Node,
+  internal readonly nobody: Mask,
+  internal readonly everyone: Mask,
   indexes: Map<Text, Size>,
 }
+  claim @nobody.words.size == @everyone.words.size
+  claim every index: Int { not @nobody.holds(index) }
+  claim every index: Int { @everyone.holds(index) == (0 <= index < @names.size) }
   claim @root.contributors() == range_list(0, @names.size)
 
 // Makes a roster of contributors and nested teams, which all need different names.
@@ -46,7 +53,14 @@ pub fn Roster.new(members: [Member]) -> Roster fails DuplicateName {
 
   var indexes = Map<Text, Size>()
   for index, name in names { indexes[name] = index }
-  Roster { names, teams, root, indexes }
+  Roster {
+    names,
+    teams,
+    root,
+    nobody: Mask.empty(names.size),
+    everyone: Mask.full(names.size),
+    indexes,
+  }
 }
 
 // Makes a roster with no teams.
