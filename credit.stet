@@ -111,6 +111,9 @@ pub type Sampler {
 }
   claim if @unfinished is some(order) { is_permutation(order, range_list(0, @roster.size())) }
   claim @tally.contributors.size == @roster.size()
+  claim every index, series in @tally.contributors {
+    if @cache.shows_idle(index) { series.total == 0 }
+  }
   claim if @tally.pairs == 0 {
     @tally.total() == 0
   } else {
@@ -130,6 +133,12 @@ pub fn Sampler.run<E>(
   options: Options = Options {},
 ) -> Report fails BudgetTooSmall | BadRandomNumber | E {
   claim if succeeds { result.adds_up() and result.shares.size == @roster.size() }
+  claim if succeeds {
+    every index, share in result.shares {
+      share.name == @roster.names[index] and if @cache.shows_idle(index) { share.total == 0 }
+    }
+  }
+
   claim if succeeds {
     result.subsets_scored == @cache.scores.size and result.orders == 2 * @tally.pairs
   }
@@ -182,6 +191,10 @@ fn Sampler.sample_pair<E>(
 fn Sampler.report(self, stop: Stop, options: Options) -> Report {
   require @tally.pairs > 0
   claim result.adds_up() and result.shares.size == @roster.size()
+  claim result.subsets_scored == @cache.scores.size and result.orders == 2 * @tally.pairs
+  claim every index, share in result.shares {
+    share.name == @roster.names[index] and share.total == @tally.contributors[index].total
+  }
 
   (empty_score, full_score) = @cache.end_scores(@roster)
   width = options.range_width

@@ -23,6 +23,25 @@ pub spec fn Cache.explains(self, roster: Roster, times: Int, total: Int) -> Bool
     and total == times * (full - empty)
 }
 
+// Says whether adding the contributor never changes the score, among the subsets scored so far.
+pub spec fn Cache.shows_idle(self, contributor: Int) -> Bool {
+  every others, score in @scores {
+    every joined, joined_score in @scores {
+      if joined.is_joined(others, contributor) { joined_score == score }
+    }
+  }
+}
+
+// More scores can only reveal that a contributor matters. They never hide it again.
+pub proof fn was_idle_earlier(cache: Cache, earlier: Cache) {
+  about cache.extends(earlier)
+  claim if cache.extends(earlier) {
+    every contributor: Int {
+      if cache.shows_idle(contributor) { earlier.shows_idle(contributor) }
+    }
+  }
+}
+
 pub fn Cache.new() -> Cache { Cache { scores: Map() } }
 
 // Returns a subset's score, and only calls `score` if it isn't known yet. Returns none if that

@@ -19,6 +19,12 @@ pub fn along<E>(
     found.size == roster.size() and cache.explains(roster, 1, found.sum())
   }
 
+  claim if succeeds and result is some(found) {
+    every index, gain in found {
+      if cache.shows_idle(index) { gain == 0 }
+    }
+  }
+
   proof has_everyone_once(order, roster.size())
 
   var gains = List.filled(roster.size(), i128(0))
@@ -36,6 +42,9 @@ pub fn along<E>(
 
     invariant gains.size == roster.size() and gains.sum() == previous - empty
     invariant every at in done..order.size { gains[order[at]] == 0 }
+    invariant every index, gain in gains {
+      if cache.shows_idle(index) { gain == 0 }
+    }
 
     joined.add(contributor)
     current = try cache.score(roster, joined, max_scores, score)

@@ -8,6 +8,11 @@ pub spec fn Mask.holds(self, index: Int) -> Bool {
   0 <= index < 64 * @words.size and has_bit(@words[index / 64], index % 64)
 }
 
+// Says whether this is the set `others`, with `added` in it too.
+pub spec fn Mask.is_joined(self, others: Mask, added: Int) -> Bool {
+  every index: Int { @holds(index) == (others.holds(index) or index == added) }
+}
+
 // Returns an empty set with room for `count` contributors.
 pub fn Mask.empty(count: Size) -> Mask {
   claim result.words.size == count.ceil_div(64)
@@ -40,7 +45,7 @@ pub fn Mask.has(self, index: Size) -> Bool {
 
 pub fn Mask.add(edit self, index: Size) {
   claim @words.size == old @words.size
-  claim every other: Int { @holds(other) == ((old self).holds(other) or other == index) }
+  claim @is_joined(old self, index)
 
   proof set_bit_if(@words.get(index / 64) else 0, index % 64, true)
   @words[index / 64] |= u64(1) << (index % 64)
