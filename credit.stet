@@ -109,7 +109,7 @@ pub type Sampler {
   // favor the orders that are cheap to score.
   unfinished: List<Size>?,
 }
-  claim if @unfinished is some(order) { is_permutation(order, range_list(0, @roster.size())) }
+  claim if @unfinished is some(order) { orders.is_allowed(@roster, order) }
   claim @tally.contributors.size == @roster.size()
   claim every index, series in @tally.contributors {
     if @cache.shows_idle(index) { series.total == 0 }
@@ -179,6 +179,7 @@ fn Sampler.sample_pair<E>(
 
   order = @unfinished.take() else orders.draw(@roster, below)
   @unfinished = order
+  proof orders.reverse_is_allowed(@roster, order)
 
   forward = gains.along(order, @roster, edit @cache, max_scores, score) else return false
   backward =

@@ -2,6 +2,7 @@
 
 import ./cache { Cache }
 import ./mask { same_members_are_equal }
+import ./orders
 import ./roster { Roster }
 import ./subset { Subset }
 
@@ -13,7 +14,7 @@ pub fn along<E>(
   max_scores: Size?,
   score: fn(Subset) -> Int fails E,
 ) -> List<i128>? fails E {
-  proved require is_permutation(order, range_list(0, roster.size()))
+  proved require orders.is_allowed(roster, order)
   claim cache.extends(old cache) and cache.kept_budget(old cache, max_scores)
   claim if succeeds and result is some(found) {
     found.size == roster.size() and cache.explains(roster, 1, found.sum())

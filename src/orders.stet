@@ -28,11 +28,15 @@ spec fn stays_together(node: Node, order: [Int]) -> Bool {
     }
 }
 
+// Says whether the order has each contributor once, and each team's members adjacent.
+pub spec fn is_allowed(roster: Roster, order: [Int]) -> Bool {
+  is_permutation(order, range_list(0, roster.names.size)) and stays_together(roster.root, order)
+}
+
 // Returns the contributors' indexes in a random order. If `below` is fair, every order that keeps
 // the teams together is equally likely.
 pub fn draw(roster: Roster, below: fn(Int) -> Int) -> List<Size> fails BadRandomNumber {
-  claim if succeeds { is_permutation(result, range_list(0, roster.size())) }
-  claim if succeeds { stays_together(roster.root, result) }
+  claim if succeeds { is_allowed(roster, result) }
 
   var order = List<Size>()
   append_shuffled(roster.root, edit order, below)

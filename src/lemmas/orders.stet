@@ -83,3 +83,46 @@ proof fn appending_splits_no_team(node: Node, order: [Int], longer: [Int]) {
     }
   }
 }
+
+proof fn reversing_reorders(order: [Int]) { claim is_permutation(order.reversed(), order) }
+
+proof fn reversing_keeps_adjacent(members: [Int], order: [Int], start: Int) {
+  require are_adjacent_at(members, order, start)
+  claim any mirrored in 0..=order.size { are_adjacent_at(members, order.reversed(), mirrored) }
+
+  stretch = order[start..start + members.size]
+  from = order.size - start - members.size
+  prove order.reversed()[from..from + members.size] == stretch.reversed()
+  reversing_reorders(stretch)
+  permutation_transitive(stretch.reversed(), stretch, members)
+  prove are_adjacent_at(members, order.reversed(), from)
+}
+
+proof fn reversing_splits_no_team(node: Node, order: [Int]) {
+  require stays_together(node, order)
+  claim stays_together(node, order.reversed())
+
+  members = node.contributors()
+  prove every start in 0..=order.size {
+    if are_adjacent_at(members, order, start) {
+      any mirrored in 0..=order.size { are_adjacent_at(members, order.reversed(), mirrored) }
+    }
+  } by {
+    reversing_keeps_adjacent(members, order, start)
+  }
+
+  if node is :team(parts) {
+    prove every part in parts { stays_together(part, order.reversed()) } by {
+      reversing_splits_no_team(part, order)
+    }
+  }
+}
+
+pub proof fn reverse_is_allowed(roster: Roster, order: [Int]) {
+  require is_allowed(roster, order)
+  claim is_allowed(roster, order.reversed())
+
+  reversing_reorders(order)
+  permutation_transitive(order.reversed(), order, range_list(0, roster.names.size))
+  reversing_splits_no_team(roster.root, order)
+}
