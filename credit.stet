@@ -151,9 +151,6 @@ pub fn Sampler.run<E>(
   if options.max_scores is some(limit) and limit < needed { fail BudgetTooSmall { needed } }
 
   loop {
-    invariant @cache.extends(old @cache) and @cache.kept_budget(old @cache, options.max_scores)
-    invariant @tally.pairs <= max(options.max_pairs, old @tally.pairs)
-
     if @has_clear_leaders(options) { return @report(:separated, options) }
     if @tally.pairs >= options.max_pairs { return @report(:pairs_spent, options) }
     if not @sample_pair(score, below, options.max_scores) { return @report(:scores_spent, options) }

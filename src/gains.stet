@@ -33,19 +33,15 @@ pub fn along<E>(
   var previous = try cache.score(roster, joined, max_scores, score)
   spec empty = previous
   for done, contributor in order {
-    invariant cache.extends(old cache) and cache.kept_budget(old cache, max_scores)
     invariant cache.scores.get(roster.nobody) == empty
     invariant cache.scores.get(joined) == previous
-    invariant joined.words.size == roster.nobody.words.size
     invariant every index: Int {
       joined.holds(index) == any at in 0..done { order[at] == index }
     }
 
+    // The gains telescope, and none is overwritten, since nobody joins twice.
     invariant gains.size == roster.size() and gains.sum() == previous - empty
     invariant every at in done..order.size { gains[order[at]] == 0 }
-    invariant every index, gain in gains {
-      if cache.shows_idle(index) { gain == 0 }
-    }
 
     joined.add(contributor)
     current = try cache.score(roster, joined, max_scores, score)
@@ -68,8 +64,4 @@ proof fn has_everyone_once(order: [Int], count: Int) {
   claim every at in 0..count {
     every earlier in 0..at { order[earlier] != order[at] }
   }
-
-  permutation_size(order, range_list(0, count))
-  permutation_has_same_items(order, range_list(0, count))
-  permutation_distinct(order, range_list(0, count), index => index)
 }

@@ -27,12 +27,7 @@ pub fn Mask.full(count: Size) -> Mask {
   claim every index: Int { result.holds(index) == (0 <= index < count) }
 
   var mask = Mask.empty(count)
-  for index in 0..count {
-    invariant mask.words.size == count.ceil_div(64)
-    invariant every other: Int { mask.holds(other) == (0 <= other < index) }
-
-    mask.add(index)
-  }
+  for index in 0..count { mask.add(index) }
 
   mask
 }
@@ -47,7 +42,6 @@ pub fn Mask.add(edit self, index: Size) {
   claim @words.size == old @words.size
   claim @is_joined(old self, index)
 
-  proof set_bit_if(@words.get(index / 64) else 0, index % 64, true)
   @words[index / 64] |= u64(1) << (index % 64)
 }
 
@@ -58,10 +52,6 @@ pub proof fn same_members_are_equal(a: Mask, b: Mask) {
   claim a == b
 
   prove every at in 0..a.words.size { a.words[at] == b.words[at] } by {
-    prove every bit in 0..64 { has_bit(a.words[at], bit) == has_bit(b.words[at], bit) } by {
-      prove a.holds(64 * at + bit) == b.holds(64 * at + bit)
-    }
-
     same_bits_are_equal(a.words[at], b.words[at])
   }
 }

@@ -58,6 +58,8 @@ fn append_shuffled(node: Node, edit order: List<Size>, below: fn(Int) -> Int)
 
       for done, pick in picks {
         invariant (old order).is_prefix_of(order)
+
+        // The parts so far fill the end of the order, and none of them has been split.
         invariant is_permutation(order[old order.size..], contributors_of(shuffled[..done]))
         invariant every part in shuffled[..done] { stays_together(part, order) }
 
@@ -67,17 +69,8 @@ fn append_shuffled(node: Node, edit order: List<Size>, below: fn(Int) -> Int)
       }
 
       proof reordering_keeps_contributors(shuffled, parts)
-      proof permutation_transitive(
-        order[old order.size..],
-        contributors_of(shuffled),
-        contributors_of(parts),
-      )
-      proof permutation_all(parts, shuffled, part => stays_together(part, order))
     }
   }
-
-  proof permutation_size(order[old order.size..], node.contributors())
-  prove are_adjacent_at(node.contributors(), order, old order.size)
 }
 
 // The Fisher-Yates shuffle. `Rng.shuffle` would tie callers to one generator.

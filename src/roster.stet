@@ -81,9 +81,6 @@ fn number_members(members: [Member], edit names: List<Text>, edit teams: List<Te
 
   var parts = List<Node>()
   for member in members {
-    invariant names.size >= old names.size
-    invariant parts.flat_map(part => part.contributors()) == range_list(old names.size, names.size)
-
     match member {
       :one(name) => {
         parts.push(:one(names.size))

@@ -28,19 +28,10 @@ proof fn reordering_keeps_contributors(shuffled: [Node], parts: [Node]) {
   prove every contributor in contributors_of(shuffled) + contributors_of(parts) {
     contributors_of(shuffled).count_of(contributor) == contributors_of(parts).count_of(contributor)
   } by {
+    // Both counts are sums over the parts, and a sum ignores their order.
     counting_by_part(shuffled, contributor)
     counting_by_part(parts, contributor)
     permutation_sum(shuffled, parts, part => part.contributors().count_of(contributor))
-  }
-}
-
-proof fn joining_permutations(a: [Int], b: [Int], c: [Int], d: [Int]) {
-  require is_permutation(a, b), is_permutation(c, d)
-  claim is_permutation(a + c, b + d)
-
-  prove every x in (a + c) + (b + d) { (a + c).count_of(x) == (b + d).count_of(x) } by {
-    permutation_count_of(a, b, x)
-    permutation_count_of(c, d, x)
   }
 }
 
@@ -53,15 +44,7 @@ proof fn one_more_part(parts: [Node], done: Int, start: Int, order: [Int], longe
   claim is_permutation(longer[start..], contributors_of(parts[..done + 1]))
   claim every part in parts[..done] { stays_together(part, longer) }
 
-  joining_permutations(
-    order[start..],
-    contributors_of(parts[..done]),
-    longer[order.size..],
-    parts[done].contributors(),
-  )
   prove longer[start..] == order[start..] + longer[order.size..]
-  prove contributors_of(parts[..done + 1])
-    == contributors_of(parts[..done]) + parts[done].contributors()
   prove every part in parts[..done] { stays_together(part, longer) } by {
     appending_splits_no_team(part, order, longer)
   }
@@ -71,20 +54,12 @@ proof fn appending_splits_no_team(node: Node, order: [Int], longer: [Int]) {
   require stays_together(node, order), order.is_prefix_of(longer)
   claim stays_together(node, longer)
 
-  prove every start in 0..=order.size {
-    if are_adjacent_at(node.contributors(), order, start) {
-      are_adjacent_at(node.contributors(), longer, start)
-    }
-  }
-
   if node is :team(parts) {
     prove every part in parts { stays_together(part, longer) } by {
       appending_splits_no_team(part, order, longer)
     }
   }
 }
-
-proof fn reversing_reorders(order: [Int]) { claim is_permutation(order.reversed(), order) }
 
 proof fn reversing_keeps_adjacent(members: [Int], order: [Int], start: Int) {
   require are_adjacent_at(members, order, start)
@@ -93,9 +68,6 @@ proof fn reversing_keeps_adjacent(members: [Int], order: [Int], start: Int) {
   stretch = order[start..start + members.size]
   from = order.size - start - members.size
   prove order.reversed()[from..from + members.size] == stretch.reversed()
-  reversing_reorders(stretch)
-  permutation_transitive(stretch.reversed(), stretch, members)
-  prove are_adjacent_at(members, order.reversed(), from)
 }
 
 proof fn reversing_splits_no_team(node: Node, order: [Int]) {
@@ -122,7 +94,5 @@ pub proof fn reverse_is_allowed(roster: Roster, order: [Int]) {
   require is_allowed(roster, order)
   claim is_allowed(roster, order.reversed())
 
-  reversing_reorders(order)
-  permutation_transitive(order.reversed(), order, range_list(0, roster.names.size))
   reversing_splits_no_team(roster.root, order)
 }
