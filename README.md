@@ -58,3 +58,18 @@ To go on with a larger budget, or after your score function has failed, make a `
 - **Errors only reflect the orders that were seen.** A contributor that matters in very few orders can show an error of zero until one comes up, so raise `min_pairs` if you expect that. After just one pair, every error is infinite.
 - **Separation is statistical.** With the defaults, two leaders that were really tied were told apart in 33 of 10,000 runs.
 - **The cache never shrinks.** With a trivial score, 1,000 pairs of 1,000 contributors took a second and 350 MB for two million subsets. Each subset takes a bit for each contributor, plus the table's overhead, so `max_scores` also bounds memory.
+
+## What's proved
+These hold for any roster, scores, random numbers and budget, in every call that returns.
+- A report has a share for each contributor, and as fractions they add up to exactly the full score minus the empty score.
+- A contributor gets exactly zero if adding it never changes the score, among the subsets that were scored.
+- Every order that's walked, forward or reversed, has each contributor once and each of the roster's teams adjacent. That the roster has just the teams that you listed is only tested.
+- The cache never asks for a score that it holds, keeps each one that it's given, and never grows past `max_scores`. That no call of your score function bypasses the cache is only tested.
+- A run never takes the count of pairs past `max_pairs`.
+
+## What's only tested
+- That valid input gives a report, that a `Subset` shows the right members, and that a team's share is the sum of its members'.
+- That every allowed order is equally likely, and that the shares and their errors agree with the exact values from listing every order.
+- When a run stops for its leaders, and that a continued run gives the same report as an unbroken one.
+
+Indexes and arithmetic are checked as it runs, where they aren't proved. Totals have 128 bits, so scores can span the whole of Int. Only the stack limits how deeply teams nest, and 10,000 levels have been run.

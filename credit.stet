@@ -143,6 +143,10 @@ pub fn Sampler.run<E>(
     result.subsets_scored == @cache.scores.size and result.orders == 2 * @tally.pairs
   }
 
+  claim if succeeds {
+    @cache.has_end_scores(@roster, result.empty_score, result.full_score)
+  }
+
   claim @cache.extends(old @cache) and @cache.kept_budget(old @cache, options.max_scores)
   claim @tally.pairs <= max(options.max_pairs, old @tally.pairs)
 

@@ -16,6 +16,11 @@ pub spec fn Cache.kept_budget(self, earlier: Cache, max_scores: Size?) -> Bool {
   if max_scores is some(limit) { @scores.size <= max(limit, earlier.scores.size) }
 }
 
+// Says whether these are the scores of the empty subset and of the full one.
+pub spec fn Cache.has_end_scores(self, roster: Roster, empty: Int, full: Int) -> Bool {
+  @scores.get(roster.nobody) == empty and @scores.get(roster.everyone) == full
+}
+
 // Says whether `total` is `times` the full score minus the empty score.
 pub spec fn Cache.explains(self, roster: Roster, times: Int, total: Int) -> Bool {
   @scores.get(roster.nobody) is some(empty)
