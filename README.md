@@ -60,7 +60,7 @@ To go on with a larger budget, or after your score function has failed, make a `
 - **The cache never shrinks.** With a trivial score, 1,000 pairs of 1,000 contributors took a second and 350 MB for two million subsets. Each subset takes a bit for each contributor, plus the table's overhead, so `max_scores` also bounds memory.
 
 ## What's proved
-These hold for any roster, scores, random numbers and budget, in every call that returns.
+These hold for any roster and budget, in every call that returns. They're checked for score and random functions that have no effects, and for the demo's.
 - A report has a share for each contributor, and as fractions they add up to exactly the full score minus the empty score.
 - A contributor gets exactly zero if adding it never changes the score, among the subsets that were scored.
 - Every order that's walked, forward or reversed, has each contributor once and each of the roster's teams adjacent. That the roster has just the teams that you listed is only tested.
