@@ -2,6 +2,7 @@
 
 ## Open questions
 - **Who are "the leaders", and what is "clearly separated"?** Taken as the top `leaders` contributors (1 by default), once each of their error ranges lies wholly above everyone else's. They needn't be separated from each other, and teams aren't ranked.
+- **Can shares be separated if they're too large for a float to tell apart?** Taken as yes, by their exact totals. So where `value()` is the same for both, which takes shares of about 2^53 times their gap, `low()` and `high()` needn't show the gap. Everywhere else they do.
 - **What does the budget count?** Both subsets scored and pairs of orders. Scores alone wouldn't do, since a small roster soon has every subset cached, and would never spend them.
 - **Does an order count if the budget ends during its reverse?** Taken as no. The two count together, since the standard error is measured over pairs.
 
@@ -11,7 +12,7 @@
 3. Every order has each contributor once, and teammates are next to each other at every level.
 4. No subset is scored twice.
 5. A run never spends more than its budget.
-6. A run only says that the leaders are separated if nobody else's error range reaches theirs.
+6. A run only says that the leaders are separated if nobody else's error range reaches theirs. One that just touches reaches.
 
 ## Other rules
 - Names are compared byte for byte, and a team can't have a contributor's name.
@@ -19,3 +20,4 @@
 - A call of the score function that fails gave no score, so it spends no budget, and that subset may be asked for again.
 - A run goes on after `max_scores` is reached for as long as its orders need only cached subsets.
 - If `leaders` is the whole roster or more, there's nobody to separate them from, and the run uses its budget.
+- Ranges count as touching if the space between them is at most a billionth of their two margins, since rounding could have made it.

@@ -40,3 +40,37 @@ test "it agrees with a search for a line between the ranges" (
 
   expect are_separated(all.map(((share, error)) => around(share, error)), count, 2.0) == has_line
 }
+
+// Returns a series in which the first `raised` samples are `base + 1`, and the rest are `base`.
+fn two_valued(pairs: Int, base: Int, raised: Int) -> Series {
+  var series = Series.new()
+  for at in 0..pairs {
+    series.add(if at < raised { base + 1 } else { base })
+  }
+
+  series
+}
+
+test "it agrees with exact arithmetic, however the errors were rounded" {
+  var touching = 0
+  for pairs in 2..=30 {
+    for high in 0..=pairs {
+      for low in 0..=pairs {
+        contributors = [two_valued(pairs, 0, low), two_valued(pairs, 1, high)]
+        for width in 1..=8 {
+          // In totals, the margins are √(x / (pairs - 1)) and √(y / (pairs - 1)). The gap has to
+          // exceed their sum, and squaring that twice gets rid of the roots.
+          x = width * width * high * (pairs - high)
+          y = width * width * low * (pairs - low)
+          gap = pairs + high - low
+          spare = gap * gap * (pairs - 1) - x - y
+          is_apart = spare > 0 and spare * spare > 4 * x * y
+          expect are_separated(contributors, 1, F64(width)) == is_apart
+          if spare >= 0 and spare * spare == 4 * x * y { touching += 1 }
+        }
+      }
+    }
+  }
+
+  expect touching > 100
+}
