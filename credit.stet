@@ -66,6 +66,21 @@ pub spec fn Report.adds_up(self) -> Bool {
     and @shares.sum(share => share.total) == @orders * (@full_score - @empty_score)
 }
 
+// Says whether the top `count` contributors have error ranges that nobody else's reaches.
+pub spec fn Report.separates(self, count: Int) -> Bool {
+  0 < count < @shares.size
+    and any last in @shares { shares.are_split_at(@shares, count, last.total) }
+}
+
+// Says whether the reason that the report gives for stopping is true.
+pub spec fn Report.stopped_rightly(self, options: Options) -> Bool {
+  match @stop {
+    :separated => @separates(options.leaders) and @orders >= 2 * options.min_pairs
+    :scores_spent => options.max_scores is some(limit) and @subsets_scored >= limit
+    :pairs_spent => @orders >= 2 * options.max_pairs
+  }
+}
+
 // Returns the share of the contributor or team with this name.
 pub fn Report.share(self, name: Str) -> Share? {
   @shares.first_where(share => share.name == name)
@@ -95,6 +110,7 @@ pub fn estimate<E>(
   claim if succeeds { result.adds_up() and result.shares.size == roster.size() }
   claim if succeeds and options.max_scores is some(limit) { result.subsets_scored <= limit }
   claim if succeeds { result.orders <= 2 * options.max_pairs }
+  claim if succeeds { result.stopped_rightly(options) }
 
   var sampler = Sampler.new(roster)
   sampler.run(score, below, options)
@@ -147,6 +163,7 @@ pub fn Sampler.run<E>(
     @cache.has_end_scores(@roster, result.empty_score, result.full_score)
   }
 
+  claim if succeeds { result.stopped_rightly(options) }
   claim @cache.extends(old @cache) and @cache.kept_budget(old @cache, options.max_scores)
   claim @tally.pairs <= max(options.max_pairs, old @tally.pairs)
 
@@ -155,7 +172,14 @@ pub fn Sampler.run<E>(
   if options.max_scores is some(limit) and limit < needed { fail BudgetTooSmall { needed } }
 
   loop {
-    if @has_clear_leaders(options) { return @report(:separated, options) }
+    if @has_clear_leaders(options) {
+      report = @report(:separated, options)
+      proof leaders.shares_split_alike(
+        @tally.contributors, report.shares, options.leaders, options.range_width,
+      )
+      return report
+    }
+
     if @tally.pairs >= options.max_pairs { return @report(:pairs_spent, options) }
     if not @sample_pair(score, below, options.max_scores) { return @report(:scores_spent, options) }
   }
@@ -177,6 +201,7 @@ fn Sampler.sample_pair<E>(
 ) -> Bool fails BadRandomNumber | E {
   claim @cache.extends(old @cache) and @cache.kept_budget(old @cache, max_scores)
   claim @tally.pairs == old @tally.pairs + if succeeds and result { 1 } else { 0 }
+  claim if succeeds and not result { max_scores is some(limit) and @cache.scores.size >= limit }
 
   order = @unfinished.take() else orders.draw(@roster, below)
   @unfinished = order
@@ -195,7 +220,8 @@ fn Sampler.report(self, stop: Stop, options: Options) -> Report {
   claim result.adds_up() and result.shares.size == @roster.size()
   claim result.subsets_scored == @cache.scores.size and result.orders == 2 * @tally.pairs
   claim every index, share in result.shares {
-    share.name == @roster.names[index] and share.total == @tally.contributors[index].total
+    share.name == @roster.names[index]
+      and shares.reports(share, @tally.contributors[index], options.range_width)
   }
 
   (empty_score, full_score) = @cache.end_scores(@roster)

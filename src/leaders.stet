@@ -1,11 +1,32 @@
 // Decides whether the leaders are clear of the rest.
 
+part lemmas/leaders
+
 import ./series { Series }
 import ./share { Share }
+
+spec fn is_above(leader: Series, other: Series, width: F64) -> Bool {
+  share.from_series("", leader, width).is_above(share.from_series("", other, width))
+}
+
+// This is `share.are_split_at`, for the shares that these series would be reported as.
+pub spec fn are_split_at(contributors: [Series], count: Int, least: Int, width: F64) -> Bool {
+  contributors.count(series => series.total >= least) == count and every leader in contributors {
+    every other in contributors {
+      if other.total < least <= leader.total { is_above(leader, other, width) }
+    }
+  }
+}
 
 // Says whether the `count` contributors with the highest totals all have error ranges wholly above
 // everyone else's. It's false if either side is empty, since then nothing has been told apart.
 pub fn are_separated(contributors: [Series], count: Size, range_width: F64) -> Bool {
+  proved require every series in contributors { series.pairs == contributors[0].pairs }
+  claim if result { 0 < count < contributors.size }
+  claim if result {
+    any last in contributors { are_split_at(contributors, count, last.total, range_width) }
+  }
+
   if count == 0 or count >= contributors.size { return false }
 
   ranked = contributors.sorted_by(series => series.total)
@@ -14,7 +35,20 @@ pub fn are_separated(contributors: [Series], count: Size, range_width: F64) -> B
 
   // The last word goes to the same numbers that the report will have.
   shares = ranked.map(series => share.from_series("", series, range_width))
-  shares[cut..].all(leader => shares[..cut].all(other => is_clear_of(leader, other)))
+  if not shares[cut..].all(leader => shares[..cut].all(other => is_clear_of(leader, other))) {
+    return false
+  }
+
+  prove every high in cut..ranked.size {
+    every low in 0..cut { is_clear_of(shares[high], shares[low]) }
+  }
+
+  prove every high in cut..ranked.size {
+    every low in 0..cut { is_above(ranked[high], ranked[low], range_width) }
+  }
+
+  proof ranking_splits(contributors, ranked, cut, range_width)
+  true
 }
 
 // A quick test that rounding can fool. It saves comparing each leader with each of the others after
@@ -36,11 +70,14 @@ fn reach(series: Series, origin: i128, errors: F64) -> F64 {
 const rounding_allowance = 1e-9
 
 fn is_clear_of(leader: Share, other: Share) -> Bool {
+  claim if result and leader.orders == other.orders { leader.is_above(other) }
+
   gap = F64(leader.total - other.total) / F64(leader.orders)
   margins = leader.margin + other.margin
 
   // Huge shares can round to the same float, and then only their totals can show the gap.
-  gap > margins
+  leader.total > other.total
+    and gap > margins
     and gap - margins > rounding_allowance * margins
     and (other.high() < leader.low() or other.value() == leader.value())
 }

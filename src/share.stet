@@ -33,6 +33,32 @@ pub fn Share.low(self) -> F64 { @value() - @margin }
 // The top of the error range.
 pub fn Share.high(self) -> F64 { @value() + @margin }
 
+// Says whether the share has the series' numbers, with a margin of `range_width` standard errors.
+pub spec fn reports(share: Share, series: Series, range_width: F64) -> Bool {
+  share.total == series.total
+    and share.orders == 2 * series.pairs
+    and identical(share.margin, range_width * series.standard_error())
+}
+
+// Says whether this share's error range is wholly above the other's, without touching it. `low()`
+// and `high()` have to show that too, unless the shares are so large that they round to one float.
+pub spec fn Share.is_above(self, other: Share) -> Bool {
+  @orders == other.orders
+    and 0 < @total - other.total <= i128.max_value()
+    and F64(@total - other.total) / F64(@orders) > @margin + other.margin
+    and (@low() > other.high() or @value() == other.value())
+}
+
+// Says whether just `count` of the shares have a total of at least `least`, and each of those is
+// above every one that doesn't.
+pub spec fn are_split_at(shares: [Share], count: Int, least: Int) -> Bool {
+  shares.count(share => share.total >= least) == count and every leader in shares {
+    every other in shares {
+      if other.total < least <= leader.total { leader.is_above(other) }
+    }
+  }
+}
+
 pub Share is Shown {
   fn text(self) -> Text { "{@name}: {@value().to_fixed(2)} ± {@margin.to_fixed(2)}" }
 }
