@@ -112,6 +112,11 @@ pub fn estimate<E>(
   claim if succeeds { result.orders <= 2 * options.max_pairs }
   claim if succeeds { result.stopped_rightly(options) }
 
+  // No subset is scored twice, and the report counts every one that was scored.
+  claim before cache.ask(_, asked, _) { cache.ask(mask: asked) never returned _ } except [score]
+  claim if succeeds { result.subsets_scored == cache.ask.calls.size } except [score]
+  claim never uses subsets.Subset.new except [cache.ask, score, below]
+
   var sampler = Sampler.new(roster)
   sampler.run(score, below, options)
 }
@@ -135,6 +140,9 @@ pub type Sampler {
   } else {
     @cache.explains(@roster, 2 * @tally.pairs, @tally.total())
   }
+
+// Says whether this has each score that the score function has given during the current call.
+internal spec fn Sampler.has_every_answer(self) -> Bool { @cache.has_every_answer() }
 
 pub fn Sampler.new(take roster: Roster) -> Sampler {
   Sampler { tally: Tally.new(roster), roster, cache: Cache.new(), unfinished: none }
@@ -167,11 +175,24 @@ pub fn Sampler.run<E>(
   claim @cache.extends(old @cache) and @cache.kept_budget(old @cache, options.max_scores)
   claim @tally.pairs <= max(options.max_pairs, old @tally.pairs)
 
+  // No subset is scored twice, in this run or a later one, and each one counts toward the budget.
+  claim before cache.ask(_, asked, _) { (old @cache).has_yet_to_score(asked) } except [score]
+  claim @cache.has_every_answer() except [score]
+  claim if succeeds {
+    @cache.scores.size == old @cache.scores.size + cache.ask.calls.size
+  } except [score]
+
+  // `score` takes a Subset, so it can't be called behind the cache's back.
+  claim never uses subsets.Subset.new except [cache.ask, score, below]
+
   // An order and its reverse have only the empty and the full subset in common.
   needed = max(2 * @roster.size(), 1)
   if options.max_scores is some(limit) and limit < needed { fail BudgetTooSmall { needed } }
 
   loop {
+    invariant @cache.extends(old @cache) and @cache.has_every_answer()
+    invariant @cache.scores.size == old @cache.scores.size + cache.ask.calls.size
+
     if @has_clear_leaders(options) {
       report = @report(:separated, options)
       proof leaders.shares_split_alike(
@@ -202,6 +223,11 @@ fn Sampler.sample_pair<E>(
   claim @cache.extends(old @cache) and @cache.kept_budget(old @cache, max_scores)
   claim @tally.pairs == old @tally.pairs + if succeeds and result { 1 } else { 0 }
   claim if succeeds and not result { max_scores is some(limit) and @cache.scores.size >= limit }
+  claim before cache.ask(_, asked, _) { (old @cache).has_yet_to_score(asked) } except [score]
+  claim @cache.has_every_answer() except [score]
+  claim if succeeds {
+    @cache.scores.size == old @cache.scores.size + cache.ask.calls.size
+  } except [score]
 
   order = @unfinished.take() else orders.draw(@roster, below)
   @unfinished = order

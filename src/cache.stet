@@ -16,6 +16,16 @@ pub spec fn Cache.kept_budget(self, earlier: Cache, max_scores: Size?) -> Bool {
   if max_scores is some(limit) { @scores.size <= max(limit, earlier.scores.size) }
 }
 
+// Says whether the subset is neither in this cache, nor has been scored during the current call.
+pub spec fn Cache.has_yet_to_score(self, subset: Mask) -> Bool {
+  not @scores.has(subset) and ask(mask: subset) never returned _
+}
+
+// Says whether this has each score that the score function has given during the current call.
+pub spec fn Cache.has_every_answer(self) -> Bool {
+  every ask(_, asked, _) returned value { @scores.get(asked) == value }
+}
+
 // Says whether these are the scores of the empty subset and of the full one.
 pub spec fn Cache.has_end_scores(self, roster: Roster, empty: Int, full: Int) -> Bool {
   @scores.get(roster.nobody) == empty and @scores.get(roster.everyone) == full
@@ -58,6 +68,7 @@ pub fn Cache.score<E>(
   max_scores: Size?,
   score: fn(Subset) -> Int fails E,
 ) -> Int? fails E {
+  proved require roster.fits(mask)
   claim if (old @scores).has(mask) { ask never called } except [score]
   claim every ask(_, asked, _) returned value {
     asked == mask and @scores.get(mask) == value
@@ -83,5 +94,7 @@ pub fn Cache.end_scores(self, roster: Roster) -> (Int, Int) {
 
 // This gives the call a name that claims can use.
 fn ask<E>(roster: Roster, mask: Mask, score: fn(Subset) -> Int fails E) -> Int fails E {
+  proved require roster.fits(mask)
+
   score(Subset.new(roster, mask))
 }

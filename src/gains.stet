@@ -1,6 +1,6 @@
 // Walks through one order, and finds what each contributor adds on joining.
 
-import ./cache { Cache }
+import ./cache as caches { Cache }
 import ./mask { same_members_are_equal }
 import ./orders
 import ./roster { Roster }
@@ -27,6 +27,12 @@ pub fn along<E>(
     }
   }
 
+  claim before caches.ask(_, asked, _) { (old cache).has_yet_to_score(asked) } except [score]
+  claim cache.has_every_answer() except [score]
+  claim if succeeds {
+    cache.scores.size == old cache.scores.size + caches.ask.calls.size
+  } except [score]
+
   proof has_everyone_once(order, roster.size())
 
   var gains = List.filled(roster.size(), i128(0))
@@ -34,6 +40,8 @@ pub fn along<E>(
   var previous = try cache.score(roster, joined, max_scores, score)
   spec empty = previous
   for done, contributor in order {
+    invariant cache.extends(old cache) and cache.has_every_answer()
+    invariant cache.scores.size == old cache.scores.size + caches.ask.calls.size
     invariant cache.scores.get(roster.nobody) == empty
     invariant cache.scores.get(joined) == previous
     invariant every index: Int {

@@ -41,6 +41,13 @@ pub type Roster {
   claim every index: Int { @everyone.holds(index) == (0 <= index < @names.size) }
   claim @root.contributors() == range_list(0, @names.size)
 
+// Says whether the mask has this roster's width, and only its contributors.
+internal spec fn Roster.fits(self, mask: Mask) -> Bool {
+  mask.words.size == @nobody.words.size and every index: Int {
+    if mask.holds(index) { index < @names.size }
+  }
+}
+
 // Makes a roster of contributors and nested teams, which all need different names.
 pub fn Roster.new(members: [Member]) -> Roster fails DuplicateName {
   var names = List<Text>(), teams = List<Team>()

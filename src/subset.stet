@@ -1,13 +1,27 @@
 // What a score function is given.
 
-import ./mask { Mask }
+import ./mask { Mask, same_members_are_equal }
 import ./roster { Roster }
 
 // Some of a roster's contributors. It doesn't show the order in which they joined, since a cached
 // score stands for every such order.
 pub type Subset { roster: read Roster, mask: read Mask }
+  claim @roster.fits(@mask)
 
-internal fn Subset.new(roster: read Roster, mask: read Mask) -> Subset { Subset { roster, mask } }
+internal fn Subset.new(roster: read Roster, mask: read Mask) -> Subset {
+  proved require roster.fits(mask)
+
+  Subset { roster, mask }
+}
+
+// The cache goes by masks, so it would score a subset twice if that could have two of them.
+pub proof fn has_one_mask(a: Subset, b: Subset) {
+  require identical(a.roster, b.roster)
+  require every index in 0..a.roster.names.size { a.mask.holds(index) == b.mask.holds(index) }
+  claim a.mask == b.mask
+
+  same_members_are_equal(a.mask, b.mask)
+}
 
 // Says whether the named contributor is in the subset. It panics if the roster has no such
 // contributor, since answering false for a misspelled name would silently give wrong shares.
