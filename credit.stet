@@ -13,6 +13,7 @@ import ./src/gains
 import ./src/leaders
 import ./src/orders
 import ./src/roster as rosters
+import ./src/scoring
 import ./src/share as shares
 import ./src/subset as subsets
 import ./src/tally { Tally }
@@ -112,6 +113,17 @@ pub fn estimate<E>(
   claim if succeeds { result.orders <= 2 * options.max_pairs }
   claim if succeeds { result.stopped_rightly(options) }
 
+  // These two are about `score` itself, so they only cover one that has no effects.
+  claim if succeeds {
+    scoring.has_ends(roster, score, result.empty_score, result.full_score)
+  }
+
+  claim if succeeds {
+    every index, share in result.shares {
+      if scoring.is_idle(roster, score, index) { share.total == 0 }
+    }
+  }
+
   // No subset is scored twice, and the report counts every one that was scored.
   claim before cache.ask(_, asked, _) { cache.ask(mask: asked) never returned _ } except [score]
   claim if succeeds { result.subsets_scored == cache.ask.calls.size } except [score]
@@ -141,6 +153,12 @@ pub type Sampler {
     @cache.explains(@roster, 2 * @tally.pairs, @tally.total())
   }
 
+// Says whether each score that this has kept is the one that `score` gives. That's so for a new
+// sampler, and for one that has only been run with `score`.
+pub spec fn Sampler.agrees_with<E>(self, score: fn(Subset) -> Int fails E) -> Bool {
+  @cache.agrees_with(@roster, score)
+}
+
 // Says whether this has each score that the score function has given during the current call.
 internal spec fn Sampler.has_every_answer(self) -> Bool { @cache.has_every_answer() }
 
@@ -169,6 +187,19 @@ pub fn Sampler.run<E>(
 
   claim if succeeds {
     @cache.has_end_scores(@roster, result.empty_score, result.full_score)
+  }
+
+  claim if (old self).agrees_with(score) { @agrees_with(score) }
+  claim if succeeds and (old self).agrees_with(score) {
+    scoring.has_ends(@roster, score, result.empty_score, result.full_score)
+  }
+
+  claim if succeeds and (old self).agrees_with(score) {
+    every index, share in result.shares {
+      if scoring.is_idle(@roster, score, index) { share.total == 0 }
+    }
+  } by {
+    scoring.cache_speaks_for_score(@cache, @roster, score)
   }
 
   claim if succeeds { result.stopped_rightly(options) }
@@ -221,6 +252,7 @@ fn Sampler.sample_pair<E>(
   max_scores: Size?,
 ) -> Bool fails BadRandomNumber | E {
   claim @cache.extends(old @cache) and @cache.kept_budget(old @cache, max_scores)
+  claim if (old self).agrees_with(score) { @agrees_with(score) }
   claim @tally.pairs == old @tally.pairs + if succeeds and result { 1 } else { 0 }
   claim if succeeds and not result { max_scores is some(limit) and @cache.scores.size >= limit }
   claim before cache.ask(_, asked, _) { (old @cache).has_yet_to_score(asked) } except [score]

@@ -1,7 +1,8 @@
 // The rules that are about more than one call.
 
-import ./credit { Options, Roster, Sampler }
+import ./credit { BadRandomNumber, BudgetTooSmall, Options, Report, Roster, Sampler, Subset }
 import ./src/cache
+import ./src/scoring
 
 data NoScore {}
 
@@ -29,4 +30,32 @@ pub fn keep_running(roster: Roster, runs: [Options], answers: [Int?], numbers: [
       continue
     }
   }
+}
+
+// Returns the report of a run that follows any number of others, however those ended.
+pub fn run_after<E>(
+  roster: Roster,
+  earlier_runs: [Options],
+  last_run: Options,
+  score: fn(Subset) -> Int fails E,
+  below: fn(Int) -> Int,
+) -> Report fails BudgetTooSmall | BadRandomNumber | E {
+  claim if succeeds {
+    scoring.has_ends(roster, score, result.empty_score, result.full_score)
+  }
+
+  claim if succeeds {
+    every index, share in result.shares {
+      if scoring.is_idle(roster, score, index) { share.total == 0 }
+    }
+  }
+
+  var sampler = Sampler.new(roster)
+  for options in earlier_runs {
+    invariant sampler.agrees_with(score)
+
+    _ = sampler.run(score, below, options) catch _ { continue }
+  }
+
+  sampler.run(score, below, last_run)
 }

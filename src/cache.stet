@@ -26,6 +26,18 @@ pub spec fn Cache.has_every_answer(self) -> Bool {
   every ask(_, asked, _) returned value { @scores.get(asked) == value }
 }
 
+// Says whether `score` returns `value` for this subset, without failing.
+pub spec fn gives<E>(score: fn(Subset) -> Int fails E, subset: Subset, value: Int) -> Bool {
+  score(subset) returns given and given == value
+}
+
+// Says whether each score here is the one that `score` gives.
+pub spec fn Cache.agrees_with<E>(self, roster: Roster, score: fn(Subset) -> Int fails E) -> Bool {
+  every mask, value in @scores {
+    roster.fits(mask) and gives(score, Subset.new(roster, mask), value)
+  }
+}
+
 // Says whether these are the scores of the empty subset and of the full one.
 pub spec fn Cache.has_end_scores(self, roster: Roster, empty: Int, full: Int) -> Bool {
   @scores.get(roster.nobody) == empty and @scores.get(roster.everyone) == full
@@ -77,6 +89,7 @@ pub fn Cache.score<E>(
   claim if succeeds { @scores.size == old @scores.size + ask.calls.size } except [score]
   claim if succeeds and result is some(value) { @scores.get(mask) == value }
   claim if succeeds and result is none { max_scores is some(limit) and @scores.size >= limit }
+  claim if (old self).agrees_with(roster, score) { @agrees_with(roster, score) }
   claim @extends(old self) and @kept_budget(old self, max_scores)
 
   if @scores.get(mask) is some(known) { return known }

@@ -16,6 +16,7 @@ pub fn along<E>(
 ) -> List<i128>? fails E {
   proved require orders.is_allowed(roster, order)
   claim cache.extends(old cache) and cache.kept_budget(old cache, max_scores)
+  claim if (old cache).agrees_with(roster, score) { cache.agrees_with(roster, score) }
   claim if succeeds and result is none { max_scores is some(limit) and cache.scores.size >= limit }
   claim if succeeds and result is some(found) {
     found.size == roster.size() and cache.explains(roster, 1, found.sum())

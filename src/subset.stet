@@ -14,6 +14,12 @@ internal fn Subset.new(roster: read Roster, mask: read Mask) -> Subset {
   Subset { roster, mask }
 }
 
+// Says whether this is a subset of that roster's contributors.
+pub spec fn Subset.is_from(self, roster: Roster) -> Bool { identical(@roster, roster) }
+
+// Like `has_index`, but for any number.
+pub spec fn Subset.holds(self, index: Int) -> Bool { @mask.holds(index) }
+
 // The cache goes by masks, so it would score a subset twice if that could have two of them.
 pub proof fn has_one_mask(a: Subset, b: Subset) {
   require identical(a.roster, b.roster)
