@@ -109,6 +109,10 @@ pub fn estimate<E>(
   options: Options = Options {},
 ) -> Report fails BudgetTooSmall | BadRandomNumber | E {
   claim if succeeds { result.adds_up() and result.shares.size == roster.size() }
+  claim if succeeds {
+    every index, share in result.shares { share.name == roster.names[index] }
+  }
+
   claim if succeeds and options.max_scores is some(limit) { result.subsets_scored <= limit }
   claim if succeeds { result.orders <= 2 * options.max_pairs }
   claim if succeeds { result.stopped_rightly(options) }

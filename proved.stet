@@ -59,3 +59,15 @@ pub fn run_after<E>(
 
   sampler.run(score, below, last_run)
 }
+
+// A whole example, which shows that a real score function can meet the conditions of those claims.
+pub fn only_one_matters(roster: Roster, name: Str, below: fn(Int) -> Int) -> Report
+    fails BudgetTooSmall | BadRandomNumber {
+  require roster.index_of(name) is not none
+  claim if succeeds { result.empty_score == 3 and result.full_score == 10 }
+  claim if succeeds {
+    every share in result.shares { share.name == name or share.total == 0 }
+  }
+
+  credit.estimate(roster, subset => if subset.has(name) { 10 } else { 3 }, below)
+}

@@ -40,6 +40,8 @@ pub type Roster {
   claim every index: Int { not @nobody.holds(index) }
   claim every index: Int { @everyone.holds(index) == (0 <= index < @names.size) }
   claim @root.contributors() == range_list(0, @names.size)
+  claim every index, name in @names { @indexes.get(name) == index }
+  claim every name, index in @indexes { index < @names.size and @names[index] == name }
 
 // Says whether the mask has this roster's width, and only its contributors.
 internal spec fn Roster.fits(self, mask: Mask) -> Bool {
@@ -52,14 +54,21 @@ internal spec fn Roster.fits(self, mask: Mask) -> Bool {
 pub fn Roster.new(members: [Member]) -> Roster fails DuplicateName {
   var names = List<Text>(), teams = List<Team>()
   root = number_members(members, edit names, edit teams)
-
-  var seen = Set<Text>()
-  for name in names + teams.map(team => team.name) {
-    if not seen.add(name) { fail DuplicateName { name } }
+  all_names = names + teams.map(team => team.name)
+  refuse_repeats(all_names)
+  prove every later in 0..names.size {
+    every earlier in 0..later {
+      all_names[earlier] != all_names[later] and names[earlier] != names[later]
+    }
   }
 
   var indexes = Map<Text, Size>()
-  for index, name in names { indexes[name] = index }
+  for index, name in names {
+    invariant every earlier in 0..index { indexes.get(names[earlier]) == earlier }
+
+    indexes[name] = index
+  }
+
   Roster {
     names,
     teams,
@@ -67,6 +76,17 @@ pub fn Roster.new(members: [Member]) -> Roster fails DuplicateName {
     nobody: Mask.empty(names.size),
     everyone: Mask.full(names.size),
     indexes,
+  }
+}
+
+fn refuse_repeats(names: [Text]) fails DuplicateName {
+  claim succeeds == every later in 0..names.size {
+    every earlier in 0..later { names[earlier] != names[later] }
+  }
+
+  var seen = Set<Text>()
+  for name in names {
+    if not seen.add(name) { fail DuplicateName { name } }
   }
 }
 
@@ -79,7 +99,12 @@ pub fn Roster.flat(names: [Text]) -> Roster fails DuplicateName {
 pub fn Roster.size(self) -> Size { @names.size }
 
 // Returns a contributor's position in `names`.
-pub fn Roster.index_of(self, name: Str) -> Size? { @indexes.get(name) }
+pub fn Roster.index_of(self, name: Str) -> Size? {
+  claim (result is none) == not @names.has(name)
+  claim every index, listed in @names { (result == index) == (listed == name) }
+
+  @indexes.get(name)
+}
 
 // Adds the members' contributors to `names` and their teams to `teams`, and returns their tree.
 fn number_members(members: [Member], edit names: List<Text>, edit teams: List<Team>) -> Node {

@@ -33,6 +33,9 @@ pub proof fn has_one_mask(a: Subset, b: Subset) {
 // contributor, since answering false for a misspelled name would silently give wrong shares.
 pub fn Subset.has(self, name: Str) -> Bool {
   require @roster.index_of(name) is not none
+  claim every index, listed in @roster.names {
+    if listed == name { result == @holds(index) }
+  }
 
   @mask.has(@roster.index_of(name) else never)
 }
@@ -40,12 +43,15 @@ pub fn Subset.has(self, name: Str) -> Bool {
 // Says whether the contributor at this position in the roster's `names` is in the subset.
 pub fn Subset.has_index(self, index: Int) -> Bool {
   require 0 <= index < @roster.names.size
+  claim result == @holds(index)
 
   @mask.has(index)
 }
 
 // Returns the members' positions in the roster's `names`, in ascending order.
 pub fn Subset.indexes(self) -> List<Size> {
+  claim result == range_list(0, @roster.names.size).filter(index => @holds(index))
+
   var indexes = List<Size>()
   for index in 0..@roster.size() {
     if @mask.has(index) { indexes.push(index) }
