@@ -1,10 +1,17 @@
 // Walks through one order, and finds what each contributor adds on joining.
 
 import ./cache as caches { Cache }
-import ./mask { same_members_are_equal }
+import ./mask { Mask, same_members_are_equal }
 import ./orders
 import ./roster { Roster }
 import ./subset { Subset }
+
+// Says whether the subset has just the first `count` contributors of the order.
+spec fn has_first(subset: Mask, order: [Int], count: Int) -> Bool {
+  0 <= count <= order.size and every index: Int {
+    subset.holds(index) == any at in 0..count { order[at] == index }
+  }
+}
 
 // Returns the gains by contributor's index, or none if the budget ends before the order does.
 pub fn along<E>(
@@ -34,10 +41,16 @@ pub fn along<E>(
     cache.scores.size == old cache.scores.size + caches.ask.calls.size
   } except [score]
 
+  // Contributors join in this order and no other.
+  claim before caches.ask(_, asked, _) {
+    any count in 0..=order.size { has_first(asked, order, count) }
+  } except [score]
+
   proof has_everyone_once(order, roster.size())
 
   var gains = List.filled(roster.size(), i128(0))
   var joined = copy roster.nobody
+  prove has_first(joined, order, 0)
   var previous = try cache.score(roster, joined, max_scores, score)
   spec empty = previous
   for done, contributor in order {
@@ -45,15 +58,14 @@ pub fn along<E>(
     invariant cache.scores.size == old cache.scores.size + caches.ask.calls.size
     invariant cache.scores.get(roster.nobody) == empty
     invariant cache.scores.get(joined) == previous
-    invariant every index: Int {
-      joined.holds(index) == any at in 0..done { order[at] == index }
-    }
+    invariant has_first(joined, order, done)
 
     // The gains telescope, and none is overwritten, since nobody joins twice.
     invariant gains.size == roster.size() and gains.sum() == previous - empty
     invariant every at in done..order.size { gains[order[at]] == 0 }
 
     joined.add(contributor)
+    prove has_first(joined, order, done + 1)
     current = try cache.score(roster, joined, max_scores, score)
     gains[contributor] = i128(current) - previous
     previous = current

@@ -2,7 +2,7 @@
 
 part lemmas/orders
 
-import ./roster { Node, Roster }
+import ./roster { Member, Node, Roster, names_in, teams_in }
 
 // The source of random numbers was asked for one from 0 to `limit - 1`, and gave `number`.
 pub data BadRandomNumber { number: Int, limit: Int }
@@ -31,6 +31,28 @@ spec fn stays_together(node: Node, order: [Int]) -> Bool {
 // Says whether the order has each contributor once, and each team's members adjacent.
 pub spec fn is_allowed(roster: Roster, order: [Int]) -> Bool {
   is_permutation(order, range_list(0, roster.names.size)) and stays_together(roster.root, order)
+}
+
+// This is what `is_allowed` means to the user who listed `members`. The order has each of their
+// contributors once, and each of their teams fills one unbroken stretch of it.
+pub proof fn allowed_order_keeps_listed_teams(members: [Member], roster: Roster, order: [Int]) {
+  require roster.matches(members), is_allowed(roster, order)
+
+  spec names = order.map(index => roster.names.get(index) else "")
+  claim is_permutation(names, names_in(members))
+  claim every team in teams_in(members) { fill_a_stretch(team.names(), names) }
+
+  naming_reorders(roster.names, order, 0, roster.names.size)
+  prove every at in 0..roster.teams.size {
+    fill_a_stretch(teams_in(members)[at].names(), names)
+  } by {
+    branch_is_adjacent(roster.root, order, roster.teams[at].from, roster.teams[at].to)
+    naming_keeps_adjacent(roster.names, order, roster.teams[at].from, roster.teams[at].to)
+  }
+}
+
+spec fn fill_a_stretch(team: [Text], names: [Text]) -> Bool {
+  any start in 0..=names.size - team.size { is_permutation(names[start..start + team.size], team) }
 }
 
 // Returns the contributors' indexes in a random order. If `below` is fair, every order that keeps

@@ -8,6 +8,26 @@ import ./mask { Mask }
 // A contributor, or a named team of contributors and smaller teams.
 pub type Member = one(Text) | team(Text, List<Member>)
 
+// The names of the contributors among these members and in their teams, as they were listed.
+pub spec fn names_in(members: [Member]) -> [Text] { members.flat_map(member => member.names()) }
+
+// The teams among these members, at any depth. Each comes before the ones inside it.
+pub spec fn teams_in(members: [Member]) -> [Member] { members.flat_map(member => member.teams()) }
+
+pub spec fn Member.names(self) -> [Text] {
+  match self {
+    :one(name) => [name]
+    :team(_, inner) => inner.flat_map(member => member.names())
+  }
+}
+
+pub spec fn Member.teams(self) -> [Member] {
+  match self {
+    :one(_) => []
+    :team(_, inner) => [self] + inner.flat_map(member => member.teams())
+  }
+}
+
 // A Member, with indexes in place of names.
 pub type Node = one(Size) | team(List<Node>)
 
@@ -19,8 +39,22 @@ pub spec fn Node.contributors(self) -> [Int] {
   }
 }
 
+// Says whether this node, or one under it, has just the contributors `from..to`.
+pub spec fn Node.has_branch(self, from: Int, to: Int) -> Bool {
+  @contributors() == range_list(from, to)
+    or (self is :team(parts) and any part in parts { part.has_branch(from, to) })
+}
+
 // The team has the contributors `from..to`, counting those in its own teams.
 pub data Team { name: Text, from: Size, to: Size }
+
+// Says whether this has the listed team's name, and just its contributors.
+pub spec fn Team.matches(self, listed: Member, names: [Text]) -> Bool {
+  listed is :team(name, _)
+    and @name == name
+    and @from <= @to <= names.size
+    and names[@from..@to] == listed.names()
+}
 
 pub data DuplicateName { name: Text }
 
@@ -40,8 +74,18 @@ pub type Roster {
   claim every index: Int { not @nobody.holds(index) }
   claim every index: Int { @everyone.holds(index) == (0 <= index < @names.size) }
   claim @root.contributors() == range_list(0, @names.size)
+  claim every team in @teams {
+    team.from <= team.to <= @names.size and @root.has_branch(team.from, team.to)
+  }
   claim every index, name in @names { @indexes.get(name) == index }
   claim every name, index in @indexes { index < @names.size and @names[index] == name }
+
+// Says whether this has just the contributors and teams that were listed, in the same order.
+pub spec fn Roster.matches(self, members: [Member]) -> Bool {
+  @names == names_in(members)
+    and @teams.size == teams_in(members).size
+    and every at, team in @teams { team.matches(teams_in(members)[at], @names) }
+}
 
 // Says whether the mask has this roster's width, and only its contributors.
 internal spec fn Roster.fits(self, mask: Mask) -> Bool {
@@ -52,6 +96,8 @@ internal spec fn Roster.fits(self, mask: Mask) -> Bool {
 
 // Makes a roster of contributors and nested teams, which all need different names.
 pub fn Roster.new(members: [Member]) -> Roster fails DuplicateName {
+  claim if succeeds { result.matches(members) }
+
   var names = List<Text>(), teams = List<Team>()
   root = number_members(members, edit names, edit teams)
   all_names = names + teams.map(team => team.name)
@@ -92,6 +138,8 @@ fn refuse_repeats(names: [Text]) fails DuplicateName {
 
 // Makes a roster with no teams.
 pub fn Roster.flat(names: [Text]) -> Roster fails DuplicateName {
+  claim if succeeds { result.names == names and result.teams.is_empty() }
+
   Roster.new(names.map(name => Member.one(name)))
 }
 
@@ -108,11 +156,30 @@ pub fn Roster.index_of(self, name: Str) -> Size? {
 
 // Adds the members' contributors to `names` and their teams to `teams`, and returns their tree.
 fn number_members(members: [Member], edit names: List<Text>, edit teams: List<Team>) -> Node {
-  claim names.size >= old names.size
+  claim names == old names + names_in(members)
+  claim (old teams).is_prefix_of(teams) and teams.size == old teams.size + teams_in(members).size
+  claim every at in old teams.size..teams.size {
+    teams[at].matches(teams_in(members)[at - old teams.size], names)
+  }
+
+  claim every at in old teams.size..teams.size { result.has_branch(teams[at].from, teams[at].to) }
   claim result.contributors() == range_list(old names.size, names.size)
 
   var parts = List<Node>()
-  for member in members {
+  for done, member in members {
+    invariant names == old names + names_in(members[..done])
+    invariant (old teams).is_prefix_of(teams)
+      and teams.size == old teams.size + teams_in(members[..done]).size
+    invariant every at in old teams.size..teams.size {
+      teams[at].matches(teams_in(members[..done])[at - old teams.size], names)
+    }
+
+    invariant every at in old teams.size..teams.size {
+      any part in parts { part.has_branch(teams[at].from, teams[at].to) }
+    }
+
+    invariant parts.flat_map(part => part.contributors()) == range_list(old names.size, names.size)
+
     match member {
       :one(name) => {
         parts.push(:one(names.size))

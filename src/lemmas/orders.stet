@@ -96,3 +96,38 @@ pub proof fn reverse_is_allowed(roster: Roster, order: [Int]) {
 
   reversing_splits_no_team(roster.root, order)
 }
+
+proof fn branch_is_adjacent(node: Node, order: [Int], from: Int, to: Int) {
+  require stays_together(node, order), node.has_branch(from, to)
+  claim any start in 0..=order.size { are_adjacent_at(range_list(from, to), order, start) }
+
+  if node is :team(parts) and parts.find_where(part => part.has_branch(from, to)) is some(at) {
+    branch_is_adjacent(parts[at], order, from, to)
+  }
+}
+
+proof fn naming_reorders(names: [Text], indexes: [Int], from: Int, to: Int) {
+  require 0 <= from <= to <= names.size, is_permutation(indexes, range_list(from, to))
+  claim is_permutation(indexes.map(index => names.get(index) else ""), names[from..to])
+
+  permutation_map(indexes, range_list(from, to), index => names.get(index) else "")
+  prove range_list(from, to).map(index => names.get(index) else "") == names[from..to]
+}
+
+proof fn naming_keeps_adjacent(names: [Text], order: [Int], from: Int, to: Int) {
+  require 0 <= from <= to <= names.size
+  require any start in 0..=order.size { are_adjacent_at(range_list(from, to), order, start) }
+
+  spec named = order.map(index => names.get(index) else "")
+  claim fill_a_stretch(names[from..to], named)
+
+  prove every start in 0..=order.size {
+    if are_adjacent_at(range_list(from, to), order, start) {
+      fill_a_stretch(names[from..to], named)
+    }
+  } by {
+    end = start + to - from
+    naming_reorders(names, order[start..end], from, to)
+    prove named[start..end] == order[start..end].map(index => names.get(index) else "")
+  }
+}
