@@ -67,6 +67,17 @@ pub spec fn Report.adds_up(self) -> Bool {
     and @shares.sum(share => share.total) == @orders * (@full_score - @empty_score)
 }
 
+// Says whether each of the roster's teams has a share, which is exactly the sum of its members'.
+pub spec fn Report.sums_teams(self, roster: Roster) -> Bool {
+  @shares.size == roster.names.size
+    and @teams.size == roster.teams.size
+    and every at, team in roster.teams {
+      @teams[at].name == team.name
+        and @teams[at].orders == @orders
+        and @teams[at].total == @shares[team.from..team.to].sum(share => share.total)
+    }
+}
+
 // Says whether the top `count` contributors have error ranges that nobody else's reaches.
 pub spec fn Report.separates(self, count: Int) -> Bool {
   0 < count < @shares.size
@@ -109,6 +120,7 @@ pub fn estimate<E>(
   options: Options = Options {},
 ) -> Report fails BudgetTooSmall | BadRandomNumber | E {
   claim if succeeds { result.adds_up() and result.shares.size == roster.size() }
+  claim if succeeds { result.sums_teams(roster) }
   claim if succeeds {
     every index, share in result.shares { share.name == roster.names[index] }
   }
@@ -148,6 +160,7 @@ pub type Sampler {
 }
   claim if @unfinished is some(order) { orders.is_allowed(@roster, order) }
   claim @tally.contributors.size == @roster.size()
+  claim @tally.sums_teams(@roster)
   claim every index, series in @tally.contributors {
     if @cache.shows_idle(index) { series.total == 0 }
   }
@@ -179,6 +192,7 @@ pub fn Sampler.run<E>(
   options: Options = Options {},
 ) -> Report fails BudgetTooSmall | BadRandomNumber | E {
   claim if succeeds { result.adds_up() and result.shares.size == @roster.size() }
+  claim if succeeds { result.sums_teams(@roster) }
   claim if succeeds {
     every index, share in result.shares {
       share.name == @roster.names[index] and if @cache.shows_idle(index) { share.total == 0 }
@@ -280,6 +294,7 @@ fn Sampler.sample_pair<E>(
 fn Sampler.report(self, stop: Stop, options: Options) -> Report {
   require @tally.pairs > 0
   claim result.adds_up() and result.shares.size == @roster.size()
+  claim result.sums_teams(@roster)
   claim result.subsets_scored == @cache.scores.size and result.orders == 2 * @tally.pairs
   claim every index, share in result.shares {
     share.name == @roster.names[index]
