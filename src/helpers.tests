@@ -8,7 +8,7 @@ pub type Shape = one | team(List<Shape>)
 // team exactly if its name starts with the team's.
 pub fn roster_of(shapes: [Shape]) -> Roster { Roster.new(members_of(shapes, "/")) }
 
-fn members_of(shapes: [Shape], path: Str) -> List<Member> {
+pub fn members_of(shapes: [Shape], path: Str) -> List<Member> {
   List.filled_by(shapes.size, at => {
     name = "{path}{at}/"
     match shapes[at] {

@@ -12,6 +12,12 @@ pub fn arbitrary_score(indexes: [Size], seed: Int) -> Int {
   Int.wrap(state.next())
 }
 
+// Contributor i adds `step * i`, and every subset has up to 100 of noise either way.
+pub fn noisy_ladder(subset: Subset, step: Int, seed: Int) -> Int {
+  indexes = subset.indexes()
+  indexes.sum(index => step * index) + arbitrary_score(indexes, seed) % 101
+}
+
 pub fn seeded(roster: Roster, seed: Int, options: Options, score: fn(Subset) -> Int) -> Report {
   var rng = random.new(seed)
   credit.estimate(roster, score, n => rng.below(n), options)

@@ -1,11 +1,5 @@
-import credit { Options, Subset }
-import ./games { arbitrary_score, numbered, seeded }
-
-// Contributor i adds `step * i`, and every subset has up to 100 of noise either way.
-fn noisy_ladder(subset: Subset, step: Int, seed: Int) -> Int {
-  indexes = subset.indexes()
-  indexes.sum(index => step * index) + arbitrary_score(indexes, seed) % 101
-}
+import credit { Options }
+import ./games { noisy_ladder, numbered, seeded }
 
 test "a clear leader stops the run as soon as that's allowed" {
   (min_pairs, orders) = each((0, 4), (1, 4), (30, 60))
