@@ -2,6 +2,7 @@
 
 import ./credit { BadRandomNumber, BudgetTooSmall, Options, Report, Roster, Sampler, Subset }
 import ./src/cache
+import ./src/orders
 import ./src/scoring
 
 data NoScore {}
@@ -70,4 +71,20 @@ pub fn only_one_matters(roster: Roster, name: Str, below: fn(Int) -> Int) -> Rep
   }
 
   credit.estimate(roster, subset => if subset.has(name) { 10 } else { 3 }, below)
+}
+
+// With a score function that can't fail and numbers that are in range, only a budget that's too
+// small for one pair is refused.
+pub fn with_valid_input(
+  roster: Roster,
+  score: fn(Subset) -> Int,
+  below: fn(Int) -> Int,
+  options: Options,
+) -> Report fails BudgetTooSmall | BadRandomNumber {
+  spec is_too_small =
+    options.max_scores is some(limit) and (limit == 0 or limit < 2 * roster.names.size)
+  claim (fails BudgetTooSmall) == is_too_small
+  claim if orders.are_in_range(below) and not is_too_small { succeeds }
+
+  credit.estimate(roster, score, below, options)
 }

@@ -55,9 +55,17 @@ spec fn fill_a_stretch(team: [Text], names: [Text]) -> Bool {
   any start in 0..=names.size - team.size { is_permutation(names[start..start + team.size], team) }
 }
 
+// Says whether `below` only ever gives numbers that are in range.
+pub spec fn are_in_range(below: fn(Int) -> Int) -> Bool {
+  every limit: Int {
+    if limit > 0 { 0 <= below(limit) < limit }
+  }
+}
+
 // Returns the contributors' indexes in a random order. If `below` is fair, every order that keeps
 // the teams together is equally likely.
 pub fn draw(roster: Roster, below: fn(Int) -> Int) -> List<Size> fails BadRandomNumber {
+  claim if are_in_range(below) { succeeds }
   claim if succeeds { is_allowed(roster, result) }
 
   var order = List<Size>()
@@ -67,6 +75,7 @@ pub fn draw(roster: Roster, below: fn(Int) -> Int) -> List<Size> fails BadRandom
 
 fn append_shuffled(node: Node, edit order: List<Size>, below: fn(Int) -> Int)
     fails BadRandomNumber {
+  claim if are_in_range(below) { succeeds }
   claim (old order).is_prefix_of(order)
   claim if succeeds { is_permutation(order[old order.size..], node.contributors()) }
   claim if succeeds { stays_together(node, order) }
@@ -97,6 +106,7 @@ fn append_shuffled(node: Node, edit order: List<Size>, below: fn(Int) -> Int)
 
 // The Fisher-Yates shuffle. `Rng.shuffle` would tie callers to one generator.
 fn shuffled_indexes(count: Size, below: fn(Int) -> Int) -> List<Int> fails BadRandomNumber {
+  claim if are_in_range(below) { succeeds }
   claim if succeeds { is_permutation(result, range_list(0, count)) }
 
   var indexes = List.filled_by(count, index => index)
