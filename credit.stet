@@ -240,7 +240,6 @@ pub fn Sampler.run<E>(
 
   loop {
     invariant @cache.extends(old @cache) and @cache.has_every_answer()
-    invariant @cache.scores.size == old @cache.scores.size + cache.ask.calls.size
 
     if @has_clear_leaders(options) {
       report = @report(:separated, options)

@@ -53,6 +53,7 @@ pub fn run_after<E>(
 
   var sampler = Sampler.new(roster)
   for options in earlier_runs {
+    // Even a run that fails keeps only true scores.
     invariant sampler.agrees_with(score)
 
     _ = sampler.run(score, below, options) catch _ { continue }

@@ -39,14 +39,6 @@ pub fn are_separated(contributors: [Series], count: Size, range_width: F64) -> B
     return false
   }
 
-  prove every high in cut..ranked.size {
-    every low in 0..cut { is_clear_of(shares[high], shares[low]) }
-  }
-
-  prove every high in cut..ranked.size {
-    every low in 0..cut { is_above(ranked[high], ranked[low], range_width) }
-  }
-
   proof ranking_splits(contributors, ranked, cut, range_width)
   true
 }

@@ -88,10 +88,10 @@ fn append_shuffled(node: Node, edit order: List<Size>, below: fn(Int) -> Int)
       proof picking_reorders(parts, picks)
 
       for done, pick in picks {
-        invariant (old order).is_prefix_of(order)
-
-        // The parts so far fill the end of the order, and none of them has been split.
+        // The parts so far fill the end of the order.
         invariant is_permutation(order[old order.size..], contributors_of(shuffled[..done]))
+
+        // None of them has been split.
         invariant every part in shuffled[..done] { stays_together(part, order) }
 
         spec earlier = order

@@ -102,6 +102,8 @@ pub fn Roster.new(members: [Member]) -> Roster fails DuplicateName {
   root = number_members(members, edit names, edit teams)
   all_names = names + teams.map(team => team.name)
   refuse_repeats(all_names)
+
+  // The contributors come first in that list, so none of them overwrites another's index below.
   prove every later in 0..names.size {
     every earlier in 0..later {
       all_names[earlier] != all_names[later] and names[earlier] != names[later]
@@ -109,11 +111,7 @@ pub fn Roster.new(members: [Member]) -> Roster fails DuplicateName {
   }
 
   var indexes = Map<Text, Size>()
-  for index, name in names {
-    invariant every earlier in 0..index { indexes.get(names[earlier]) == earlier }
-
-    indexes[name] = index
-  }
+  for index, name in names { indexes[name] = index }
 
   Roster {
     names,
@@ -167,7 +165,6 @@ fn number_members(members: [Member], edit names: List<Text>, edit teams: List<Te
 
   var parts = List<Node>()
   for done, member in members {
-    invariant names == old names + names_in(members[..done])
     invariant (old teams).is_prefix_of(teams)
       and teams.size == old teams.size + teams_in(members[..done]).size
     invariant every at in old teams.size..teams.size {
@@ -177,8 +174,6 @@ fn number_members(members: [Member], edit names: List<Text>, edit teams: List<Te
     invariant every at in old teams.size..teams.size {
       any part in parts { part.has_branch(teams[at].from, teams[at].to) }
     }
-
-    invariant parts.flat_map(part => part.contributors()) == range_list(old names.size, names.size)
 
     match member {
       :one(name) => {

@@ -49,12 +49,6 @@ pub fn Tally.add_pair(edit self, roster: Roster, forward: [i128], backward: [i12
 
   // A team has its own series, since its members' errors aren't independent and can't be added.
   for index, team in roster.teams {
-    invariant @teams.size == old @teams.size
-    invariant every at, series in @teams {
-      series.pairs == @pairs + if at < index { 1 } else { 0 }
-    }
-
-    invariant every at in index..@teams.size { @teams[at].total == (old @teams)[at].total }
     invariant every at, done in roster.teams[..index] {
       @teams[at].total
         == (old @teams)[at].total

@@ -17,18 +17,10 @@ proof fn ranking_splits(contributors: [Series], ranked: [Series], cut: Int, widt
   }
 
   least = ranked[cut].total
-  prove is_above(ranked[cut], ranked[cut - 1], width)
-  prove ranked[cut - 1].total < least
-  prove ranked[..cut].count(series => series.total >= least) == 0
-  prove ranked[cut..].count(series => series.total >= least) == ranked.size - cut
-  prove ranked.count(series => series.total >= least) == ranked.size - cut
-  prove are_split_at(ranked, ranked.size - cut, least, width)
-  prove every series in contributors {
-    any at in 0..ranked.size { identical(ranked[at], series) }
-  }
 
+  // No tie lies across the cut, so just the leaders reach that total.
+  prove ranked.count(series => series.total >= least) == ranked.size - cut
   prove are_split_at(contributors, ranked.size - cut, least, width)
-  prove any last in contributors { last.total == least }
 }
 
 pub proof fn shares_split_alike(contributors: [Series], shares: [Share], count: Int, width: F64) {

@@ -28,9 +28,11 @@ proof fn reordering_keeps_contributors(shuffled: [Node], parts: [Node]) {
   prove every contributor in contributors_of(shuffled) + contributors_of(parts) {
     contributors_of(shuffled).count_of(contributor) == contributors_of(parts).count_of(contributor)
   } by {
-    // Both counts are sums over the parts, and a sum ignores their order.
+    // Both counts are sums over the parts.
     counting_by_part(shuffled, contributor)
     counting_by_part(parts, contributor)
+
+    // A sum ignores their order.
     permutation_sum(shuffled, parts, part => part.contributors().count_of(contributor))
   }
 }
@@ -111,7 +113,6 @@ proof fn naming_reorders(names: [Text], indexes: [Int], from: Int, to: Int) {
   claim is_permutation(indexes.map(index => names.get(index) else ""), names[from..to])
 
   permutation_map(indexes, range_list(from, to), index => names.get(index) else "")
-  prove range_list(from, to).map(index => names.get(index) else "") == names[from..to]
 }
 
 proof fn naming_keeps_adjacent(names: [Text], order: [Int], from: Int, to: Int) {
