@@ -7,10 +7,10 @@
 - **Does an order count if the budget ends during its reverse?** Taken as no. The two count together, since the standard error is measured over pairs.
 
 ## Rules that must always hold
-1. The shares add up to exactly the full score minus the empty score, wherever the run stopped.
+1. The shares add up to exactly the full score minus the empty score, wherever the run stopped. A team's share is exactly the sum of its members'.
 2. A contributor that never changes the score gets exactly zero.
 3. Every order has each contributor once, and teammates are next to each other at every level.
-4. No subset is scored twice.
+4. No subset is scored twice, in all of a sampler's runs together.
 5. A run never spends more than its budget.
 6. A run only says that the leaders are separated if nobody else's error range reaches theirs. One that just touches reaches.
 
@@ -21,3 +21,4 @@
 - A run goes on after `max_scores` is reached for as long as its orders need only cached subsets.
 - If `leaders` is the whole roster or more, there's nobody to separate them from, and the run uses its budget.
 - Ranges count as touching if the space between them is at most a billionth of their two margins, since rounding could have made it.
+- A bad random number loses only the order that was being drawn. The next run draws a new one from the start.

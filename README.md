@@ -60,16 +60,24 @@ To go on with a larger budget, or after your score function has failed, make a `
 - **The cache never shrinks.** With a trivial score, 1,000 pairs of 1,000 contributors took a second and 350 MB for two million subsets. Each subset takes a bit for each contributor, plus the table's overhead, so `max_scores` also bounds memory.
 
 ## What's proved
-These hold for any roster and budget, in every call that returns. They're checked for score and random functions that have no effects, and for the demo's.
-- A report has a share for each contributor, and as fractions they add up to exactly the full score minus the empty score.
-- A contributor gets exactly zero if adding it never changes the score, among the subsets that were scored.
-- Every order that's walked, forward or reversed, has each contributor once and each of the roster's teams adjacent. That the roster has just the teams that you listed is only tested.
-- The cache never asks for a score that it holds, keeps each one that it's given, and never grows past `max_scores`. That no call of your score function bypasses the cache is only tested.
-- A run never takes the count of pairs past `max_pairs`.
+These hold for any roster and budget, for `estimate` and for a `Sampler` that's continued, however its earlier runs ended. They don't rule out a panic or a call that never ends. Most of the claims are in credit.stet, and those about several calls are in proved.stet.
+- **The shares add up.** A report has a share for each contributor, and as fractions they add up to exactly `full_score - empty_score`. Each team's share is exactly the sum of its members'.
+- **The end scores are yours.** `empty_score` and `full_score` are what your score function gives for nobody and for everyone.
+- **A contributor that never changes the score gets exactly zero.**
+- **Teammates stay adjacent.** A roster has just the contributors and teams that you listed. Every order that's walked, forward or reversed, has each contributor once, and each of those teams in one unbroken stretch.
+- **No subset is scored twice,** in all of a sampler's runs together. The score function is only reached through the cache's one helper, `ask`. That `ask` calls it just once is only tested.
+- **The budget is kept.** A run never takes the count of subsets scored past `max_scores`, or of pairs past `max_pairs`, and only says that one is spent if it is.
+- **Separated means apart.** If a report says `:separated`, it has at least `min_pairs` pairs, and each leader is ahead of each other contributor by more than their two margins, as floats. Its `low()` is above their `high()` too, unless the two shares are so large that `value()` is the same for both. This takes the margins as they're reported.
+- **Valid input isn't refused.** With a score function that can't fail and numbers that are in range, `estimate` fails only if `max_scores` can't cover one pair. For a continued run, that's only tested.
+- **A `Subset` shows the right members,** by `has`, `has_index` and `indexes`.
+
+The claims on end scores, idle contributors and valid input speak of what your functions return, so they only cover functions that edit nothing and use no ports, and a sampler that's always given the same score function. For other score functions, the first two are proved of the scores in the cache, which has every answer that was given. The rest are proved for any functions with no effects, for the demo's, and for ones that give any sequence of scores, failures and numbers. To prove one for your own functions, repeat it on the function that calls the package, as in `claim if succeeds { result.adds_up() }`.
 
 ## What's only tested
-- That valid input gives a report, that a `Subset` shows the right members, and that a team's share is the sum of its members'.
+- That each share is the mean of what was added on joining. Continued runs are compared with a plain sampler, with nested teams, spent budgets, failed scores and bad random numbers, and with unbroken runs.
 - That every allowed order is equally likely, and that the shares and their errors agree with the exact values from listing every order.
-- When a run stops for its leaders, and that a continued run gives the same report as an unbroken one.
+- That a run stops as soon as its leaders are separated, and that rounding in the errors doesn't part ranges that really touch, which is compared with exact arithmetic.
+- That a roster is refused just when it repeats a name, and what `value()`, `low()`, `high()`, `ranked()`, `share(name)` and a subset's `names()` and `size()` return.
 
-Indexes and arithmetic are checked as it runs, where they aren't proved. Totals have 128 bits, so scores can span the whole of Int. Only the stack limits how deeply teams nest, and 10,000 levels have been run.
+## What's checked as it runs
+The options' ranges are checked, and so are the names and positions that you ask a `Subset` about. So are indexes and arithmetic, where they aren't proved. Totals have 128 bits, so scores can span the whole of Int. Only the stack limits how deeply teams nest, and 10,000 levels have been run.

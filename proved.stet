@@ -1,4 +1,5 @@
-// The rules that are about more than one call.
+// Callers of the package, for the claims that are about several runs or a particular kind of score
+// function. They're only here to be proved.
 
 import ./credit { BadRandomNumber, BudgetTooSmall, Options, Report, Roster, Sampler, Subset }
 import ./src/cache
