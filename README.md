@@ -65,7 +65,7 @@ These hold for any roster and budget, for `estimate` and for a `Sampler` that's 
 - **The end scores are yours.** `empty_score` and `full_score` are what your score function gives for nobody and for everyone.
 - **A contributor that never changes the score gets exactly zero.**
 - **Teammates stay adjacent.** A roster has just the contributors and teams that you listed. Every order that's walked, forward or reversed, has each contributor once, and each of those teams in one unbroken stretch.
-- **No subset is scored twice,** in all of a sampler's runs together. The score function is only reached through the cache's one helper, `ask`. That `ask` calls it just once is only tested.
+- **No subset is scored twice,** in all of a sampler's runs together, though one whose score failed may be asked for again. The score function is only reached through the cache's one helper, `ask`. That `ask` calls it just once is only tested.
 - **The budget is kept.** A run never takes the count of subsets scored past `max_scores`, or of pairs past `max_pairs`, and only says that one is spent if it is.
 - **Separated means apart.** If a report says `:separated`, it has at least `min_pairs` pairs, and each leader is ahead of each other contributor by more than their two margins, as floats. Its `low()` is above their `high()` too, unless the two shares are so large that `value()` is the same for both. This takes the margins as they're reported.
 - **Valid input isn't refused.** With a score function that can't fail and numbers that are in range, `estimate` fails only if `max_scores` can't cover one pair. For a continued run, that's only tested.

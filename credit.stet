@@ -180,6 +180,8 @@ pub spec fn Sampler.agrees_with<E>(self, score: fn(Subset) -> Int fails E) -> Bo
 internal spec fn Sampler.has_every_answer(self) -> Bool { @cache.has_every_answer() }
 
 pub fn Sampler.new(take roster: Roster) -> Sampler {
+  claim identical(result.roster, old roster)
+
   Sampler { tally: Tally.new(roster), roster, cache: Cache.new(), unfinished: none }
 }
 
@@ -191,6 +193,7 @@ pub fn Sampler.run<E>(
   below: fn(Int) -> Int,
   options: Options = Options {},
 ) -> Report fails BudgetTooSmall | BadRandomNumber | E {
+  claim identical(@roster, old @roster)
   claim if succeeds { result.adds_up() and result.shares.size == @roster.size() }
   claim if succeeds { result.sums_teams(@roster) }
   claim if succeeds {

@@ -10,6 +10,7 @@ pub type Subset { roster: read Roster, mask: read Mask }
 
 internal fn Subset.new(roster: read Roster, mask: read Mask) -> Subset {
   proved require roster.fits(mask)
+  claim result.is_from(roster) and result.mask == mask
 
   Subset { roster, mask }
 }
