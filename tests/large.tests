@@ -1,0 +1,17 @@
+// Shares that are exact as fractions, and large enough for floats to blur.
+
+import credit { Options, Share }
+import ./games { numbered, seeded }
+
+// The share of a contributor that always adds `gain`, over 2,000 orders.
+fn steady(gain: Int) -> Share {
+  options = Options { leaders: 0 }
+  seeded(numbered(2), 1, options, s => if s.has("c0") { gain } else { 0 }).shares[0]
+}
+
+test "a steady gain that fits in a float is the share's value, and is in its range" {
+  gain = each(80_000_000_000_001, -80_000_000_000_003, 1_000_000_000_000_008)
+  share = steady(gain)
+  expect share.value() == F64(gain)
+  expect share.low() <= F64(gain) <= share.high()
+}
