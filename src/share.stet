@@ -1,5 +1,6 @@
 // One contributor's or team's result.
 
+import big { Integer }
 import ./series { Series }
 
 pub data Share {
@@ -24,8 +25,19 @@ pub fn from_series(take name: Text, series: Series, range_width: F64) -> Share {
   }
 }
 
-// The share as a float, which is rounded. For exact sums, use `total` and `orders`.
-pub fn Share.value(self) -> F64 { F64(@total) / F64(@orders) }
+// A float holds every whole number up to this one.
+const max_exact = 1 << 53
+
+// The float that's nearest to the share. For exact sums, use `total` and `orders`.
+pub fn Share.value(self) -> F64 {
+  if -max_exact <= @total <= max_exact and @orders <= max_exact {
+    return F64(@total) / F64(@orders)
+  }
+
+  // Converting these first would round twice.
+  Integer.from_i128(@total).divide_to_float(Integer.from_int(@orders))
+    else panic("a share has at least one order")
+}
 
 // The bottom of the error range.
 pub fn Share.low(self) -> F64 { @value() - @margin }
@@ -43,6 +55,7 @@ pub spec fn reports(share: Share, series: Series, range_width: F64) -> Bool {
 // Says whether this share's error range is wholly above the other's, without touching it. `low()`
 // and `high()` have to show that too, unless the shares are so large that they round to one float.
 pub spec fn Share.is_above(self, other: Share) -> Bool {
+  opaque
   @orders == other.orders
     and 0 < @total - other.total <= i128.max_value()
     and F64(@total - other.total) / F64(@orders) > @margin + other.margin
