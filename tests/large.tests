@@ -15,3 +15,8 @@ test "a steady gain that fits in a float is the share's value, and is in its ran
   expect share.value() == F64(gain)
   expect share.low() <= F64(gain) <= share.high()
 }
+
+test "a steady gain is printed exactly, even if it doesn't fit in a float" {
+  gain = each((1 << 53) + 1, (1 << 60) + 1, Int.max_value(), Int.min_value() + 1)
+  expect "{steady(gain)}" == "c0: {gain}.00 ± 0.00"
+}
