@@ -37,3 +37,12 @@ test "no float is nearer to a share than its value" (seed: Int) {
     }
   }
 }
+
+test "a printed share is within half a hundredth of the exact one" (seed: Int) {
+  for share in of_every_size(seed) {
+    number = "{share}".trim_prefix("tv: ").trim_suffix(" ± 0.00")
+    expect number[number.size - 3] == '.'
+    hundredths = i128.parse(number.replace(".", ""))
+    expect 2 * (hundredths * share.orders - 100 * share.total).abs() <= share.orders
+  }
+}
