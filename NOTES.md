@@ -22,3 +22,4 @@
 - If `leaders` is the whole roster or more, there's nobody to separate them from, and the run uses its budget.
 - Ranges count as touching if the space between them is at most a billionth of their two margins, since rounding could have made it.
 - A bad random number loses only the order that was being drawn. The next run draws a new one from the start.
+- A share is printed to the nearest hundredth of its exact fraction. A tie goes away from zero, and 0.00 has no sign.

@@ -73,5 +73,12 @@ pub spec fn are_split_at(shares: [Share], count: Int, least: Int) -> Bool {
 }
 
 pub Share is Shown {
-  fn text(self) -> Text { "{@name}: {@value().to_fixed(2)} ± {@margin.to_fixed(2)}" }
+  fn text(self) -> Text {
+    // This doesn't use `value()`, since a float has too few digits for a large share.
+    hundredths = @total.mul_div(100, @orders, :half_up) else panic("a share has at least one order")
+    sign = if hundredths < 0 { "-" } else { "" }
+    whole = hundredths.abs() / 100
+    fraction = Int(hundredths.abs() % 100)
+    "{@name}: {sign}{whole}.{fraction.zero_pad(2)} ± {@margin.to_fixed(2)}"
+  }
 }

@@ -12,6 +12,12 @@ test "a share is the mean gain per order, with a range around it" {
   expect "{share}" == "tv: 3.00 ± 5.00"
 }
 
+test "a printed share rounds ties away from zero, and zero has no sign" {
+  (total, number) = each((2_010, "1.01"), (-10, "-0.01"), (-9, "0.00"), (-1_999, "-1.00"))
+  share = Share { name: "tv", total, orders: 2_000, standard_error: 0.0, margin: 0.0 }
+  expect "{share}" == "tv: {number} ± 0.00"
+}
+
 // Shares of every size that scores allow and of both signs, which are seldom whole numbers.
 fn of_every_size(seed: Int) -> List<Share> {
   var rng = random.new(seed)
