@@ -49,7 +49,7 @@ demo/main.stet is a longer example, with nested teams and a run that's continued
 ## What you get
 A `Report` has `shares` for the contributors and `teams` for the teams, with `ranked()` and `share(name)` to find them. `stop` is `:separated`, `:scores_spent` or `:pairs_spent`. It also has `empty_score`, `full_score`, `orders` and `subsets_scored`.
 
-A `Share` is exactly `total / orders`, in whole numbers. `value()` rounds that to a float, `standard_error` is its uncertainty, and `low()` and `high()` are `margin` below and above it.
+A `Share` is exactly `total / orders`, in whole numbers. `value()` is the nearest float to that, `standard_error` is its uncertainty, and `low()` and `high()` are `margin` below and above it.
 
 To go on with a larger budget, or after your score function has failed, make a `Sampler.new(roster)` and call its `run(score, below, options)` again with the same score function. It keeps every score and order. The limits count all its runs together.
 
@@ -70,6 +70,7 @@ These hold for any roster and budget, for `estimate` and for a `Sampler` that's 
 - **Separated means apart.** If a report says `:separated`, it has at least `min_pairs` pairs, and each leader is ahead of each other contributor by more than their two margins, as floats. Its `low()` is above their `high()` too, unless the two shares are so large that `value()` is the same for both. This takes the margins as they're reported.
 - **Valid input isn't refused.** With a score function that can't fail and numbers that are in range, `estimate` fails only if `max_scores` can't cover one pair. For a continued run, that's only tested.
 - **A `Subset` shows the right members,** by `has`, `has_index` and `indexes`.
+- **Shares are found and ranked rightly.** `share(name)` gives the contributor or team with just that name, if there is one. `ranked()` has each contributor once, by exact total from the largest down.
 
 The claims on end scores, idle contributors and valid input speak of what your functions return, so they only cover functions that edit nothing and use no ports, and a sampler that's always given the same score function. For other score functions, the first two are proved of the scores in the cache, which has every answer that was given. The rest are proved for any functions with no effects, for the demo's, and for ones that give any sequence of scores, failures and numbers. To prove one for your own functions, repeat it on the function that calls the package, as in `claim if succeeds { result.adds_up() }`.
 
@@ -77,7 +78,8 @@ The claims on end scores, idle contributors and valid input speak of what your f
 - That each share is the mean of what was added on joining. Continued runs are compared with a plain sampler, with nested teams, spent budgets, failed scores and bad random numbers, and with unbroken runs.
 - That every allowed order is equally likely, and that the shares and their errors agree with the exact values from listing every order.
 - That a run stops as soon as its leaders are separated, and that rounding in the errors doesn't part ranges that really touch, which is compared with exact arithmetic.
-- That a roster is refused just when it repeats a name, and what `value()`, `low()`, `high()`, `ranked()`, `share(name)` and a subset's `names()` and `size()` return.
+- That a roster is refused just when it repeats a name, and what `low()`, `high()` and a subset's `names()` and `size()` return, and that ties in `ranked()` keep the roster's order.
+- That `value()` is the nearest float to a share, and that a printed share is the nearest hundredth, at every size.
 
 ## What's checked as it runs
 The options' ranges are checked, and so are the names and positions that you ask a `Subset` about. So are indexes and arithmetic, where they aren't proved. Totals have 128 bits, so scores can span the whole of Int. Only the stack limits how deeply teams nest, and 10,000 levels have been run.

@@ -95,12 +95,23 @@ pub spec fn Report.stopped_rightly(self, options: Options) -> Bool {
 
 // Returns the share of the contributor or team with this name.
 pub fn Report.share(self, name: Str) -> Share? {
+  spec all = @shares + @teams
+  claim (result is none) == every share in all { share.name != name }
+  claim if result is some(found) {
+    found.name == name and any share in all { identical(share, found) }
+  }
+
   @shares.first_where(share => share.name == name)
     else @teams.first_where(team => team.name == name)
 }
 
 // Returns the contributors' shares, largest first. Ties keep the roster's order.
-pub fn Report.ranked(self) -> List<Share> { @shares.sorted_by(share => -share.total) }
+pub fn Report.ranked(self) -> List<Share> {
+  claim is_permutation(result, @shares)
+  claim every at in 1..result.size { result[at - 1].total >= result[at].total }
+
+  @shares.sorted_by(share => -share.total)
+}
 
 // `max_scores` doesn't cover one order and its reverse, which take `needed` scores.
 pub data BudgetTooSmall { needed: Int }
