@@ -68,7 +68,7 @@ These hold for any roster and budget, for `estimate` and for a `Sampler` that's 
 - **No subset is scored twice,** in all of a sampler's runs together, though one whose score failed may be asked for again. The score function is only reached through the cache's one helper, `ask`. That `ask` calls it just once is only tested.
 - **The budget is kept.** A run never takes the count of subsets scored past `max_scores`, or of pairs past `max_pairs`, and only says that one is spent if it is.
 - **Separated means apart.** If a report says `:separated`, it has at least `min_pairs` pairs, and each leader is ahead of each other contributor by more than their two margins, as floats. Its `low()` is above their `high()` too, unless the two shares are so large that `value()` is the same for both. This takes the margins as they're reported.
-- **Valid input isn't refused.** With a score function that can't fail and numbers that are in range, `estimate` fails only if `max_scores` can't cover one pair. For a continued run, that's only tested.
+- **Valid input isn't refused.** A roster is refused just when it repeats a name. With a score function that can't fail and numbers that are in range, `estimate` fails only if `max_scores` can't cover one pair. For a continued run, that's only tested.
 - **A `Subset` shows the right members,** by `has`, `has_index` and `indexes`.
 - **Shares are found and ranked rightly.** `share(name)` gives the contributor or team with just that name, if there is one. `ranked()` has each contributor once, by exact total from the largest down.
 
@@ -78,7 +78,7 @@ The claims on end scores, idle contributors and valid input speak of what your f
 - That each share is the mean of what was added on joining. Continued runs are compared with a plain sampler, with nested teams, spent budgets, failed scores and bad random numbers, and with unbroken runs.
 - That every allowed order is equally likely, and that the shares and their errors agree with the exact values from listing every order.
 - That a run stops as soon as its leaders are separated, and that rounding in the errors doesn't part ranges that really touch, which is compared with exact arithmetic.
-- That a roster is refused just when it repeats a name, and what `low()`, `high()` and a subset's `names()` and `size()` return, and that ties in `ranked()` keep the roster's order.
+- What `low()`, `high()` and a subset's `names()` and `size()` return, and that ties in `ranked()` keep the roster's order.
 - That `value()` is the nearest float to a share, and that a printed share is the nearest hundredth, at every size.
 
 ## What's checked as it runs

@@ -14,6 +14,12 @@ pub spec fn names_in(members: [Member]) -> [Text] { members.flat_map(member => m
 // The teams among these members, at any depth. Each comes before the ones inside it.
 pub spec fn teams_in(members: [Member]) -> [Member] { members.flat_map(member => member.teams()) }
 
+spec fn Member.name(self) -> Text {
+  match self {
+    :one(name) | :team(name, _) => name
+  }
+}
+
 pub spec fn Member.names(self) -> [Text] {
   match self {
     :one(name) => [name]
@@ -94,8 +100,15 @@ internal spec fn Roster.fits(self, mask: Mask) -> Bool {
   }
 }
 
+spec fn are_distinct(names: [Text]) -> Bool {
+  every later in 0..names.size {
+    every earlier in 0..later { names[earlier] != names[later] }
+  }
+}
+
 // Makes a roster of contributors and nested teams, which all need different names.
 pub fn Roster.new(members: [Member]) -> Roster fails DuplicateName {
+  claim succeeds == are_distinct(names_in(members) + teams_in(members).map(team => team.name()))
   claim if succeeds { result.matches(members) }
 
   var names = List<Text>(), teams = List<Team>()
@@ -124,9 +137,7 @@ pub fn Roster.new(members: [Member]) -> Roster fails DuplicateName {
 }
 
 fn refuse_repeats(names: [Text]) fails DuplicateName {
-  claim succeeds == every later in 0..names.size {
-    every earlier in 0..later { names[earlier] != names[later] }
-  }
+  claim succeeds == are_distinct(names)
 
   var seen = Set<Text>()
   for name in names {
@@ -136,6 +147,7 @@ fn refuse_repeats(names: [Text]) fails DuplicateName {
 
 // Makes a roster with no teams.
 pub fn Roster.flat(names: [Text]) -> Roster fails DuplicateName {
+  claim succeeds == are_distinct(names)
   claim if succeeds { result.names == names and result.teams.is_empty() }
 
   Roster.new(names.map(name => Member.one(name)))
