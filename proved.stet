@@ -75,6 +75,10 @@ pub fn only_one_matters(roster: Roster, name: Str, below: fn(Int) -> Int) -> Rep
   credit.estimate(roster, subset => if subset.has(name) { 10 } else { 3 }, below)
 }
 
+spec fn is_too_small(max_scores: Size?, roster: Roster) -> Bool {
+  max_scores is some(limit) and (limit == 0 or limit < 2 * roster.names.size)
+}
+
 // With a score function that can't fail and numbers that are in range, only a budget that's too
 // small for one pair is refused.
 pub fn with_valid_input(
@@ -83,10 +87,22 @@ pub fn with_valid_input(
   below: fn(Int) -> Int,
   options: Options,
 ) -> Report fails BudgetTooSmall | BadRandomNumber {
-  spec is_too_small =
-    options.max_scores is some(limit) and (limit == 0 or limit < 2 * roster.names.size)
-  claim (fails BudgetTooSmall) == is_too_small
-  claim if orders.are_in_range(below) and not is_too_small { succeeds }
+  claim (fails BudgetTooSmall) == is_too_small(options.max_scores, roster)
+  claim if orders.are_in_range(below) and not is_too_small(options.max_scores, roster) { succeeds }
 
   credit.estimate(roster, score, below, options)
+}
+
+// The same goes for a run that follows any number of others, however those ended.
+pub fn continued_with_valid_input(
+  roster: Roster,
+  earlier_runs: [Options],
+  last_run: Options,
+  score: fn(Subset) -> Int,
+  below: fn(Int) -> Int,
+) -> Report fails BudgetTooSmall | BadRandomNumber {
+  claim (fails BudgetTooSmall) == is_too_small(last_run.max_scores, roster)
+  claim if orders.are_in_range(below) and not is_too_small(last_run.max_scores, roster) { succeeds }
+
+  run_after(roster, earlier_runs, last_run, score, below)
 }
