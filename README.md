@@ -67,7 +67,7 @@ These hold for any roster and budget, for `estimate` and for a `Sampler` that's 
 - **Teammates stay adjacent.** A roster has just the contributors and teams that you listed. Every order that's walked, forward or reversed, has each contributor once, and each of those teams in one unbroken stretch.
 - **No subset is scored twice,** in all of a sampler's runs together, though one whose score failed may be asked for again. The score function is only reached through the cache's one helper, `ask`. That `ask` calls it just once is only tested.
 - **The budget is kept.** A run never takes the count of subsets scored past `max_scores`, or of pairs past `max_pairs`, and only says that one is spent if it is.
-- **Separated means apart.** If a report says `:separated`, it has at least `min_pairs` pairs, and each leader is ahead of each other contributor by more than their two margins, as floats. Its `low()` is above their `high()` too, unless the two shares are so large that `value()` is the same for both. This takes the margins as they're reported.
+- **Separated means apart.** If a report says `:separated`, it has at least `min_pairs` pairs, and each leader is ahead of each other contributor by more than their two margins, as floats. Its `low()` is above their `high()` too, unless the two shares are so large that `value()` is the same for both. Each contributor's and team's margin is `range_width` times its reported `standard_error`. That those errors are right is only tested, and none of this says that the leaders are the true ones.
 - **Valid input isn't refused.** A roster is refused just when it repeats a name. With a score function that can't fail and numbers that are in range, a run fails only if `max_scores` can't cover one pair.
 - **A `Subset` shows the right members,** by `has`, `has_index` and `indexes`.
 - **Shares are found and ranked rightly.** `share(name)` gives the contributor or team with just that name, if there is one. `ranked()` has each contributor once, by exact total from the largest down.

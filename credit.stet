@@ -78,6 +78,11 @@ pub spec fn Report.sums_teams(self, roster: Roster) -> Bool {
     }
 }
 
+// Says whether each contributor's and each team's margin is `range_width` of its standard errors.
+pub spec fn Report.has_width(self, range_width: F64) -> Bool {
+  every share in @shares + @teams { identical(share.margin, range_width * share.standard_error) }
+}
+
 // Says whether the top `count` contributors have error ranges that nobody else's reaches.
 pub spec fn Report.separates(self, count: Int) -> Bool {
   0 < count < @shares.size
@@ -138,6 +143,7 @@ pub fn estimate<E>(
 
   claim if succeeds and options.max_scores is some(limit) { result.subsets_scored <= limit }
   claim if succeeds { result.orders <= 2 * options.max_pairs }
+  claim if succeeds { result.has_width(options.range_width) }
   claim if succeeds { result.stopped_rightly(options) }
 
   // These two are about `score` itself, so they only cover one that has no effects.
@@ -234,6 +240,7 @@ pub fn Sampler.run<E>(
     scoring.cache_speaks_for_score(@cache, @roster, score)
   }
 
+  claim if succeeds { result.has_width(options.range_width) }
   claim if succeeds { result.stopped_rightly(options) }
   claim @cache.extends(old @cache) and @cache.kept_budget(old @cache, options.max_scores)
   claim @tally.pairs <= max(options.max_pairs, old @tally.pairs)
@@ -308,6 +315,7 @@ fn Sampler.report(self, stop: Stop, options: Options) -> Report {
   require @tally.pairs > 0
   claim result.adds_up() and result.shares.size == @roster.size()
   claim result.sums_teams(@roster)
+  claim result.has_width(options.range_width)
   claim result.subsets_scored == @cache.scores.size and result.orders == 2 * @tally.pairs
   claim every index, share in result.shares {
     share.name == @roster.names[index]
