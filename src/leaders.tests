@@ -12,6 +12,11 @@ test "ranges that touch aren't separated" {
   expect not are_separated([around(5, 0), around(5, 0)], 1, 3.0)
 }
 
+test "ranges only count as touching within a billionth of their margins" {
+  (error, is_apart) = each((100_000_000, true), (200_000_000, false))
+  expect are_separated([around(0, error), around(6 * error + 1, error)], 1, 3.0) == is_apart
+}
+
 test "a wide range counts even if it isn't next to the cut" {
   expect not are_separated([around(10, 0), around(5, 0), around(0, 4)], 1, 3.0)
   expect not are_separated([around(20, 6), around(10, 0), around(5, 0)], 2, 3.0)

@@ -64,7 +64,7 @@ test "a budget that can't cover one pair is refused before anything is scored" {
     1,
     Options { max_scores: needed - 1 },
     _ => panic("scored"),
-  ) fails BudgetTooSmall { .. }
+  ) fails BudgetTooSmall { needed: asked_for } and asked_for == needed
   expect seeded(numbered(size), 1, Options { max_scores: needed }, _ => 0).orders >= 2
 }
 
