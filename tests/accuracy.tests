@@ -1,6 +1,6 @@
 // Compares the estimates and their errors with exact answers.
 
-import credit { Options, Roster }
+import credit { Options, Roster, Subset }
 import ../src/helpers { roster_of }
 import ./games { arbitrary_score, numbered, seeded }
 
@@ -76,8 +76,8 @@ test "reversing makes one pair exact, if contributors only interact in twos" (se
   expect report.shares.map(share => share.value()) == [7.5, 0.0, -2.5]
 }
 
-// Looking after every pair gives luck many chances, and this is the hardest case: whatever one of
-// the two gains, the other loses.
+// Looking after every pair gives luck many chances, and here whatever one of the two gains, the
+// other loses.
 test "with the default options, two equal leaders are seldom told apart" {
   roster = Roster.new([:team("bloc", [:one("a"), :one("b")]), :one("c")])
   var mistakes = 0
@@ -87,4 +87,16 @@ test "with the default options, two equal leaders are seldom told apart" {
   }
 
   expect mistakes <= 3
+}
+
+// c0's share is 100. c1's is 1,000, but it only gains when it's first, which is in one pair of ten.
+fn rare_gain(subset: Subset) -> Int {
+  (if subset.has("c0") { 100 } else { 0 }) + (if subset.names() == ["c1"] { 20_000 } else { 0 })
+}
+
+test "five pairs for each contributor find a leader that only gains when it's first" {
+  for seed in 0..50 {
+    report = seeded(numbered(20), seed, Options { min_pairs: 100 }, rare_gain)
+    expect report.stop == :separated and report.ranked()[0].name == "c1"
+  }
 }
