@@ -56,7 +56,7 @@ To go on with a larger budget, or after your score function has failed, make a `
 ## Reading the results
 - **Teams change the answer.** Teammates join one after another, so the shares estimate the Owen value, which is the Shapley value among the teams and then within each.
 - **Errors only reflect the orders that were seen.** A contributor that matters in very few orders can show an error of zero until one comes up. After just one pair, every error is infinite. After a few, the ranges are too narrow: in one game, the default range held the true share in 78% of runs after 2 pairs, 96% after 5 and 99.9% after 30.
-- **Separation is statistical, and rare gains can fool it.** With the defaults, two tied leaders whose gains vary in every few orders were told apart in 33 of 10,000 runs. But where the true leader only gained when it joined first, another was called the separated leader in 4% of runs with 20 contributors, and in 52% with 100. If gains may be that rare, raise `min_pairs` to five times the roster's size, and `max_pairs` beyond it. That made none of 1,000 such runs wrong. Rarer gains need more.
+- **Separation is statistical, and rare gains can fool it.** With the defaults, two tied leaders whose gains vary in every few orders were told apart in about 4 of 1,000 runs. But where the true leader only gained when it joined first, another was called the separated leader in 4% of runs with 20 contributors, and in 52% with 100. If gains may be that rare, raise `min_pairs` to five times the roster's size, and `max_pairs` beyond it. That made none of 1,000 such runs wrong. Rarer gains need more.
 - **The cache never shrinks.** With a trivial score, 1,000 pairs of 1,000 contributors took a second and 350 MB for two million subsets. Each subset takes a bit for each contributor, plus the table's overhead, so memory grows as the square of the roster: 8,000 contributors took 1.7 GB for 100 pairs. Set `max_scores` to bound it.
 
 ## What's proved
@@ -82,4 +82,4 @@ The claims on end scores, idle contributors and valid input speak of what your f
 - That `value()` is the nearest float to a share, and that a printed share is the nearest hundredth, at every size.
 
 ## What's checked as it runs
-The options' ranges are checked, and so are the names and positions that you ask a `Subset` about. So are indexes and arithmetic, where they aren't proved. Totals have 128 bits, so scores can span the whole of Int. Only the stack limits how deeply teams nest, so 100,000 levels have been run, and a million panic.
+The options' ranges are checked, and so are the names and positions that you ask a `Subset` about. So are indexes and arithmetic, where they aren't proved. Totals have 128 bits, so scores can span the whole of Int. A `Share` that you build yourself needs at least one order. Only the stack limits how deeply teams nest: 100,000 levels worked, and a million panicked.

@@ -55,7 +55,7 @@ pub spec fn reports(share: Share, series: Series, range_width: F64) -> Bool {
 // Says whether this share's error range is wholly above the other's, without touching it. `low()`
 // and `high()` have to show that too, unless the shares are so large that they round to one float.
 pub spec fn Share.is_above(self, other: Share) -> Bool {
-  opaque
+  opaque  // This keeps the proof of `Sampler.run` out of big's code.
   @orders == other.orders
     and 0 < @total - other.total <= i128.max_value()
     and F64(@total - other.total) / F64(@orders) > @margin + other.margin
