@@ -106,3 +106,20 @@ pub fn continued_with_valid_input(
 
   run_after(roster, earlier_runs, last_run, score, below)
 }
+
+// With `min_pairs` left out, no run is separated before it has 30 pairs, and five for each
+// contributor, whatever its other options and the runs before it.
+pub fn with_default_minimum<E>(
+  roster: Roster,
+  earlier_runs: [Options],
+  others: Options,
+  score: fn(Subset) -> Int fails E,
+  below: fn(Int) -> Int,
+) -> Report fails BudgetTooSmall | BadRandomNumber | E {
+  claim if succeeds and result.stop is :separated {
+    result.orders / 2 >= 30 and result.orders / 2 >= 5 * roster.names.size
+  }
+
+  last_run = Options { ..others, min_pairs: Options {}.min_pairs }
+  run_after(roster, earlier_runs, last_run, score, below)
+}
