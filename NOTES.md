@@ -1,7 +1,6 @@
 # Notes
 
 ## Open questions
-- **Should the defaults allow for gains that are rare?** Taken as no: a run may stop after 30 pairs, whatever the roster's size. So a contributor whose gains haven't come up yet shows 0 ± 0, and the wrong leader can be called separated, in half the runs of one game with 100 contributors. A default `min_pairs` that grew with the roster would mend that game, but not rarer gains, and would cost every large roster many more scores.
 - **Should the defaults bound memory?** Taken as no, since no subset may be scored twice, and any limit would be made up. So 8,000 contributors can take about 17 GB unless `max_scores` is set.
 - **Who are "the leaders", and what is "clearly separated"?** Taken as the top `leaders` contributors (1 by default), once each of their error ranges lies wholly above everyone else's. They needn't be separated from each other, and teams aren't ranked.
 - **Can shares be separated if they're too large for a float to tell apart?** Taken as yes, by their exact totals. So where `value()` is the same for both, which takes shares of about 2^53 times their gap, `low()` and `high()` needn't show the gap. Everywhere else they do.
@@ -15,6 +14,7 @@
 4. No subset is scored twice, in all of a sampler's runs together.
 5. A run never spends more than its budget.
 6. A run only says that the leaders are separated if nobody else's error range reaches theirs. One that just touches reaches.
+7. A run never says that the leaders are separated before its minimum of pairs, whether that was given or left out.
 
 ## Other rules
 - Names are compared byte for byte, and a team can't have a contributor's name.

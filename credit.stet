@@ -40,8 +40,10 @@ pub data Options {
   // Stop once this many contributors have error ranges wholly above all the others'. With 0, the
   // run always goes on until its budget is spent.
   leaders: Size = 1,
-  // The pairs to count before stopping for that, since a few may agree by luck.
-  min_pairs: Size = 30,
+  // The pairs to count before stopping for that, since a few may agree by luck, or miss a rare
+  // gain. With none, it's five for each contributor, or 30 if that's more. It isn't cut down to fit
+  // the budget, so a roster of more than 200 needs a larger `max_pairs` to be separated.
+  min_pairs: Size? = none,
 }
 
 // Why a run stopped.
@@ -89,10 +91,18 @@ pub spec fn Report.separates(self, count: Int) -> Bool {
     and any last in @shares { shares.are_split_at(@shares, count, last.total) }
 }
 
+// Says whether the report has the pairs that `min_pairs` asks for, whether it's given or left out.
+pub spec fn Report.has_minimum(self, min_pairs: Size?) -> Bool {
+  match min_pairs {
+    some(given) => @orders >= 2 * given
+    none => @orders >= 2 * 30 and @orders >= 2 * 5 * @shares.size
+  }
+}
+
 // Says whether the reason that the report gives for stopping is true.
 pub spec fn Report.stopped_rightly(self, options: Options) -> Bool {
   match @stop {
-    :separated => @separates(options.leaders) and @orders >= 2 * options.min_pairs
+    :separated => @separates(options.leaders) and @has_minimum(options.min_pairs)
     :scores_spent => options.max_scores is some(limit) and @subsets_scored >= limit
     :pairs_spent => @orders >= 2 * options.max_pairs
   }
@@ -276,8 +286,11 @@ pub fn Sampler.run<E>(
 }
 
 fn Sampler.has_clear_leaders(self, options: Options) -> Bool {
+  // Without teams, five pairs for each contributor put each one first ten times, on average.
+  min_pairs = options.min_pairs else max(5 * @roster.size(), 30)
+
   // It takes two pairs to measure an error at all.
-  @tally.pairs >= max(options.min_pairs, 2)
+  @tally.pairs >= max(min_pairs, 2)
     and leaders.are_separated(@tally.contributors, options.leaders, options.range_width)
 }
 

@@ -18,6 +18,11 @@ pub fn noisy_ladder(subset: Subset, step: Int, seed: Int) -> Int {
   indexes.sum(index => step * index) + arbitrary_score(indexes, seed) % 101
 }
 
+// The first contributor always adds 100, so it's clear of the rest from the second pair on.
+pub fn steady_gain(subset: Subset) -> Int {
+  if subset.has_index(0) { 100 } else { 0 }
+}
+
 pub fn seeded(roster: Roster, seed: Int, options: Options, score: fn(Subset) -> Int) -> Report {
   var rng = random.new(seed)
   credit.estimate(roster, score, n => rng.below(n), options)

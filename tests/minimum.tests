@@ -1,8 +1,9 @@
 // The pairs that a run counts before it may say that the leaders are separated.
 
-import credit { Options, Subset }
+import credit { Options, Sampler, Stop, Subset }
 import random
-import ./games { numbered, seeded }
+import ../src/helpers { Shape, roster_of }
+import ./games { numbered, seeded, steady_gain }
 
 // Among 100 contributors, c1's share is 1,000 and c0's is about 89.90. But c1 only gains when it
 // joins first, which is in one pair of 50.
@@ -42,4 +43,61 @@ test "at any size, a default run isn't fooled by a leader that only gains when i
   })
 
   expect report.stop != :separated or report.ranked()[0].name == "c{leader}"
+}
+
+test "the default minimum is five pairs for each contributor, and isn't cut to fit the budget" {
+  (size, stop, orders) = each(
+    (2, Stop.separated, 60),
+    (6, Stop.separated, 60),
+    (7, Stop.separated, 70),
+    (200, Stop.separated, 2_000),
+    (201, Stop.pairs_spent, 2_000),
+  )
+  report = seeded(numbered(size), 1, Options {}, steady_gain)
+  expect report.stop == stop and report.orders == orders
+}
+
+test "a larger budget or a smaller minimum separates more than 200 contributors" {
+  (options, orders) = each((Options { max_pairs: 1_005 }, 2_010), (Options { min_pairs: 30 }, 60))
+  report = seeded(numbered(201), 1, options, steady_gain)
+  expect report.stop == :separated and report.orders == orders
+}
+
+test "contributors inside teams count toward the minimum, and teams don't" {
+  five = Shape.team(List.filled(5, Shape.one))
+  (options, orders) = each((Options {}, 100), (Options { min_pairs: 0 }, 4))
+  report = seeded(roster_of([five, five, :team([])]), 1, options, steady_gain)
+  expect report.stop == :separated and report.orders == orders
+}
+
+test "the pairs of all a sampler's runs count toward the minimum" {
+  var sampler = Sampler.new(numbered(100)), rng = random.new(1)
+  first = sampler.run(steady_gain, n => rng.below(n), Options { max_pairs: 100 })
+  expect first.stop == :pairs_spent and first.orders == 200
+
+  second = sampler.run(steady_gain, n => rng.below(n))
+  expect second.stop == :separated and second.orders == 1_000
+}
+
+type Pairs = Int where 1 <= it <= 80
+data Run { min_pairs: u8?, max_pairs: Pairs }
+type Runs = List<Run> where it.size <= 4
+
+test "each run stops just at its own minimum or budget" (shapes: List<Shape>, runs: Runs) {
+  roster = roster_of([Shape.one, :one] + shapes)
+  var sampler = Sampler.new(roster), rng = random.new(1), pairs = 0
+  for run in runs {
+    options = if run.min_pairs is some(given) { Options { min_pairs: given } } else { Options {} }
+    report =
+      sampler.run(steady_gain, n => rng.below(n), Options { ..options, max_pairs: run.max_pairs })
+
+    needed = match run.min_pairs {
+      some(given) => max(Int(given), 2)
+      none => if roster.size() <= 6 { 30 } else { 5 * roster.size() }
+    }
+
+    pairs = max(pairs, min(needed, run.max_pairs))
+    expect report.orders == 2 * pairs
+    expect report.stop == if pairs >= needed { Stop.separated } else { Stop.pairs_spent }
+  }
 }

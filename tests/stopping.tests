@@ -9,7 +9,7 @@ test "a clear leader stops the run as soon as that's allowed" {
 }
 
 test "leaders that separate on the last pair are reported as separated" {
-  report = seeded(numbered(8), 1, Options { max_pairs: 30 }, s => noisy_ladder(s, 10_000, 1))
+  report = seeded(numbered(8), 1, Options { max_pairs: 40 }, s => noisy_ladder(s, 10_000, 1))
   expect report.stop == :separated
 }
 
