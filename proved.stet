@@ -123,3 +123,20 @@ pub fn with_default_minimum<E>(
   last_run = Options { ..others, min_pairs: Options {}.min_pairs }
   run_after(roster, earlier_runs, last_run, score, below)
 }
+
+// With `max_scores` left out, no run takes a sampler past 2,000,000 subsets, whatever its other
+// options. One that's already past that scores no more.
+pub fn with_default_limit<E>(
+  edit sampler: Sampler,
+  others: Options,
+  score: fn(Subset) -> Int fails E,
+  below: fn(Int) -> Int,
+) -> Report fails BudgetTooSmall | BadRandomNumber | E {
+  claim if succeeds {
+    result.subsets_scored <= 2_000_000 or cache.ask.calls.size == 0
+  } except [score]
+
+  claim if succeeds and result.stop is :scores_spent { result.subsets_scored >= 2_000_000 }
+
+  sampler.run(score, below, Options { ..others, max_scores: Options {}.max_scores })
+}
