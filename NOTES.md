@@ -1,7 +1,6 @@
 # Notes
 
 ## Open questions
-- **Should the defaults bound memory?** Taken as no, since no subset may be scored twice, and any limit would be made up. So 8,000 contributors can take about 17 GB unless `max_scores` is set.
 - **Who are "the leaders", and what is "clearly separated"?** Taken as the top `leaders` contributors (1 by default), once each of their error ranges lies wholly above everyone else's. They needn't be separated from each other, and teams aren't ranked.
 - **Can shares be separated if they're too large for a float to tell apart?** Taken as yes, by their exact totals. So where `value()` is the same for both, which takes shares of about 2^53 times their gap, `low()` and `high()` needn't show the gap. Everywhere else they do.
 - **What does the budget count?** Both subsets scored and pairs of orders. Scores alone wouldn't do, since a small roster soon has every subset cached, and would never spend them.
@@ -12,7 +11,7 @@
 2. A contributor that never changes the score gets exactly zero.
 3. Every order has each contributor once, and teammates are next to each other at every level.
 4. No subset is scored twice, in all of a sampler's runs together.
-5. A run never spends more than its budget.
+5. A run never spends more than its budget. It never scores more subsets than its limit, whether that was given or left out.
 6. A run only says that the leaders are separated if nobody else's error range reaches theirs. One that just touches reaches.
 7. A run never says that the leaders are separated before its minimum of pairs, whether that was given or left out.
 

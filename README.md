@@ -40,7 +40,7 @@ demo/main.stet is a longer example, with nested teams and a run that's continued
 
 | Option | Default | Meaning |
 |-|-|-|
-| `max_scores` | none | The most subsets to score. The first pair takes two for each contributor, and a smaller budget fails with `BudgetTooSmall`. |
+| `max_scores` | 2,000,000 | The most subsets to score, or `none` for no limit. The default never cuts short 1,000 pairs of up to 1,000 contributors. The first pair takes two for each contributor, and a smaller budget fails with `BudgetTooSmall`, as the default does above a million contributors. |
 | `max_pairs` | 1,000 | The most pairs to count. A pair is an order and its reverse. |
 | `range_width` | 4.0 | How many standard errors an error range reaches on each side. |
 | `leaders` | 1 | Stop once this many contributors have ranges wholly above all the others'. With 0, the whole budget is used. |
@@ -56,11 +56,11 @@ To go on with a larger budget, or after your score function has failed, make a `
 ## Reading the results
 - **Teams change the answer.** Teammates join one after another, so the shares estimate the Owen value, which is the Shapley value among the teams and then within each.
 - **Errors only reflect the orders that were seen.** A contributor that matters in very few orders can show an error of zero until one comes up. After just one pair, every error is infinite. After a few, the ranges are too narrow: in one game, the default range held the true share in 78% of runs after 2 pairs, 96% after 5 and 99.9% after 30.
-- **Separation is statistical, and rare gains can fool it.** With the defaults, two tied leaders whose gains vary in every few orders were told apart in about 4 of 1,000 runs. The default `min_pairs` is enough to see a gain that only comes when a contributor joins first: with 100 contributors and such a leader, none of 1,000 runs called another the separated leader, where 545 did with `min_pairs: 30`. But no sample can rule out a gain that it hasn't seen. Where the gain needed two particular contributors to be the first two, 82% of default runs were wrong. For gains that rare, raise `min_pairs`, and `max_pairs` beyond it.
+- **Separation is statistical, and rare gains can fool it.** With the defaults, two tied leaders whose gains vary in every few orders were told apart in about 4 of 1,000 runs. The default `min_pairs` is enough to see a gain that only comes when a contributor joins first: with 100 contributors and such a leader, none of 1,000 runs called another the separated leader, where 545 did with `min_pairs: 30`. But no sample can rule out a gain that it hasn't seen. Where the gain needed two particular contributors to be the first two, 82% of default runs were wrong. For gains that rare, raise `min_pairs`, and the budget beyond it.
 - **Teams can make a gain rarer,** and the default minimum doesn't allow for that. A contributor only joins first if its team does, and it's first in its team. With that same leader in a team of 50, 65% of default runs were wrong.
 - **To get `:separated` sooner,** give a smaller `min_pairs`, such as 30. That's only safe if you know that no large gain is rare.
-- **Above 200 contributors, a default run spends its budget and never says `:separated`,** since the minimum is then more than 1,000 pairs, and is never cut down to fit. Set `max_pairs` to at least five times the number of contributors, and to more if the gains vary. Or give a smaller `min_pairs`, at the risk above.
-- **The cache never shrinks.** With a trivial score, 1,000 pairs of 1,000 contributors took a second and 350 MB for two million subsets. Each subset takes a bit for each contributor, plus the table's overhead, so memory grows as the square of the roster: 8,000 contributors took 1.7 GB for 100 pairs. Set `max_scores` to bound it.
+- **Above 200 contributors, a default run spends its budget and never says `:separated`,** since the minimum is then more than 1,000 pairs, and is never cut down to fit. Set `max_pairs` to at least five times the number of contributors, and to more if the gains vary. From about 450 contributors, raise `max_scores` too, or set it to `none`: each pair takes up to two scores for each contributor, so the minimum takes up to ten times the square of their number. Or give a smaller `min_pairs`, at the risk above.
+- **Memory still grows with the roster.** The cache never shrinks, and each subset in it takes a bit for each contributor, plus the table's overhead. The default `max_scores` bounds the number of subsets, and not their size. With a trivial score, a default run took a second and 350 MB with 1,000 contributors, 2.1 GB with 8,000, and 8 GB with 32,000. Lower `max_scores` to use less. With `none`, memory grows as the square of the roster: 8,000 contributors would take about 17 GB for 1,000 pairs.
 
 ## What's proved
 These hold for any roster and budget, for `estimate` and for a `Sampler` that's continued, however its earlier runs ended. They don't rule out a panic or a call that never ends. Most of the claims are in credit.stet, and those about several calls are in proved.stet.
@@ -69,7 +69,7 @@ These hold for any roster and budget, for `estimate` and for a `Sampler` that's 
 - **A contributor that never changes the score gets exactly zero.**
 - **Teammates stay adjacent.** A roster has just the contributors and teams that you listed. Every order that's walked, forward or reversed, has each contributor once, and each of those teams in one unbroken stretch.
 - **No subset is scored twice,** in all of a sampler's runs together, though one whose score failed may be asked for again. The score function is only reached through the cache's one helper, `ask`. That `ask` calls it just once is only tested.
-- **The budget is kept.** A run never takes the count of subsets scored past `max_scores`, or of pairs past `max_pairs`, and only says that one is spent if it is.
+- **The budget is kept.** A run never takes the count of subsets scored past `max_scores`, or of pairs past `max_pairs`, and only says that one is spent if it is. If you leave `max_scores` out, that limit is 2,000,000.
 - **Separated means apart.** If a report says `:separated`, it has at least its minimum of pairs, whether you gave `min_pairs` or left it out, and each leader is ahead of each other contributor by more than their two margins, as floats. Its `low()` is above their `high()` too, unless the two shares are so large that `value()` is the same for both. Each contributor's and team's margin is `range_width` times its reported `standard_error`. That those errors are right is only tested, and none of this says that the leaders are the true ones.
 - **Valid input isn't refused.** A roster is refused just when it repeats a name. With a score function that can't fail and numbers that are in range, a run fails only if `max_scores` can't cover one pair.
 - **A `Subset` shows the right members,** by `has`, `has_index` and `indexes`.
@@ -80,7 +80,7 @@ The claims on end scores, idle contributors and valid input speak of what your f
 ## What's only tested
 - That each share is the mean of what was added on joining. Continued runs are compared with a plain sampler, with nested teams, spent budgets, failed scores and bad random numbers, and with unbroken runs.
 - That every allowed order is equally likely, and that the shares and their errors agree with the exact values from listing every order.
-- That the default minimum finds a leader that only gains when it joins first.
+- That the default minimum finds a leader that only gains when it joins first, and that the default limit covers 1,000 pairs of 1,000 contributors.
 - That a run stops as soon as it has its minimum of pairs and its leaders are separated, and that rounding in the errors doesn't part ranges that really touch, which is compared with exact arithmetic.
 - What `low()`, `high()` and a subset's `names()` and `size()` return, and that ties in `ranked()` keep the roster's order.
 - That `value()` is the nearest float to a share, and that a printed share is the nearest hundredth, at every size.

@@ -30,8 +30,9 @@ pub type PairLimit = Int where it >= 1
 pub type RangeWidth = F64 where it > 0.0 and it.is_finite()
 
 pub data Options {
-  // The most subsets to score, or none for no limit.
-  max_scores: Size? = none,
+  // The most subsets to score, or none for no limit. Each one stays in memory. The default covers
+  // 1,000 pairs of 1,000 contributors.
+  max_scores: Size? = 2_000_000,
   // The most pairs to count. A pair is an order and its reverse.
   max_pairs: PairLimit = 1_000,
   // How many standard errors an error range reaches on each side of its share. The default is wide
@@ -42,7 +43,7 @@ pub data Options {
   leaders: Size = 1,
   // The pairs to count before stopping for that, since a few may agree by luck, or miss a rare
   // gain. With none, it's five for each contributor, or 30 if that's more. It isn't cut down to fit
-  // the budget, so a roster of more than 200 needs a larger `max_pairs` to be separated.
+  // the budget, so a roster of more than 200 needs a larger budget to be separated.
   min_pairs: Size? = none,
 }
 

@@ -1,8 +1,8 @@
 // The limit on the subsets that a run scores, when `max_scores` is left out.
 
-import credit { Options, Sampler }
+import credit { BudgetTooSmall, Options, Sampler }
 import random
-import ./games { numbered, steady_gain }
+import ./games { numbered, seeded, steady_gain }
 
 test "a default run stops at 2,000,000 subsets, and goes on if the limit is lifted" {
   set_time_limit(120s)
@@ -22,4 +22,33 @@ test "a default run stops at 2,000,000 subsets, and goes on if the limit is lift
   second = sampler.run(steady_gain, n => rng.below(n), Options { max_scores: none, max_pairs: 510 })
   expect second.stop == :pairs_spent and second.orders == 1_020
   expect second.subsets_scored > 2_000_000
+}
+
+test "a limit that's given is used, even above the default" {
+  set_time_limit(120s)
+  report = seeded(numbered(1_100), 1, Options { max_scores: 2_000_001 }, steady_gain)
+  expect report.stop == :scores_spent and report.subsets_scored == 2_000_001
+}
+
+test "the default limit doesn't cut short 1,000 pairs of 1,000 contributors" {
+  set_time_limit(120s)
+  report = seeded(numbered(1_000), 1, Options {}, steady_gain)
+  expect report.stop == :pairs_spent and report.orders == 2_000
+}
+
+test "a roster whose first pair is over the default limit is refused" {
+  set_time_limit(120s)
+  roster = numbered(1_000_001)
+  expect seeded(roster, 1, Options {}, _ => panic("scored")) fails BudgetTooSmall {
+    needed: 2_000_002,
+  }
+}
+
+test "500 contributors need a larger limit too, to reach their minimum of pairs" {
+  set_time_limit(120s)
+  more_pairs = Options { max_pairs: 5 * 500 }
+  expect seeded(numbered(500), 1, more_pairs, steady_gain).stop == :scores_spent
+
+  more_scores = Options { ..more_pairs, max_scores: 10 * 500 * 500 }
+  expect seeded(numbered(500), 1, more_scores, steady_gain).stop == :separated
 }
