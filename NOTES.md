@@ -1,10 +1,7 @@
 # Notes
 
 ## Open questions
-- **Who are "the leaders", and what is "clearly separated"?** Taken as the top `leaders` contributors (1 by default), once each of their error ranges lies wholly above everyone else's. They needn't be separated from each other, and teams aren't ranked.
-- **Can shares be separated if they're too large for a float to tell apart?** Taken as yes, by their exact totals. So where `value()` is the same for both, which takes shares of about 2^53 times their gap, `low()` and `high()` needn't show the gap. Everywhere else they do.
-- **What does the budget count?** Both subsets scored and pairs of orders. Scores alone wouldn't do, since a small roster soon has every subset cached, and would never spend them.
-- **Does an order count if the budget ends during its reverse?** Taken as no. The two count together, since the standard error is measured over pairs.
+None.
 
 ## Rules that must always hold
 1. The shares add up to exactly the full score minus the empty score, wherever the run stopped. A team's share is exactly the sum of its members'.
@@ -16,6 +13,14 @@
 7. A run never says that the leaders are separated before its minimum of pairs, whether that was given or left out.
 
 ## Other rules
+The owner has settled these:
+- The leaders are the top `leaders` contributors, and they're clearly separated once each of their error ranges lies wholly above everyone else's. They needn't be separated from each other, and teams aren't ranked.
+- Shares that are too large for a float to tell apart can be separated by their exact totals. So where `value()` is the same for both, which takes shares of about 2^53 times their gap, `low()` and `high()` needn't show the gap. Everywhere else they do.
+- The budget counts both subsets scored and pairs of orders. Scores alone wouldn't do, since a small roster soon has every subset cached, and would never spend them.
+- An order doesn't count if the budget ends during its reverse. The two count together, since the standard error is measured over pairs.
+- The defaults of `min_pairs` and `max_scores` are those in README.md, with the limits that it gives: rarer gains can still fool a run, and memory still grows with the roster.
+
+The rest:
 - Names are compared byte for byte, and a team can't have a contributor's name.
 - A roster or a team may be empty. An empty team's share is zero.
 - A call of the score function that fails gave no score, so it spends no budget, and that subset may be asked for again.
