@@ -56,8 +56,8 @@ To go on with a larger budget, or after your score function has failed, make a `
 ## Reading the results
 - **Teams change the answer.** Teammates join one after another, so the shares estimate the Owen value, which is the Shapley value among the teams and then within each.
 - **Errors only reflect the orders that were seen.** A contributor that matters in very few orders can show an error of zero until one comes up. After just one pair, every error is infinite. After a few, the ranges are too narrow: in one game, the default range held the true share in 78% of runs after 2 pairs, 96% after 5 and 99.9% after 30.
-- **Separation is statistical, and rare gains can fool it.** With the defaults, two tied leaders whose gains vary in every few orders were told apart in about 4 of 1,000 runs. The default `min_pairs` is enough to see a gain that only comes when a contributor joins first: with 100 contributors and such a leader, none of 1,000 runs called another the separated leader, where 545 did with `min_pairs: 30`. But no sample can rule out a gain that it hasn't seen. Where the gain needed two particular contributors to be the first two, 82% of default runs were wrong. For gains that rare, raise `min_pairs`, and the budget beyond it.
-- **Teams can make a gain rarer,** and the default minimum doesn't allow for that. A contributor only joins first if its team does, and it's first in its team. With that same leader in a team of 50, 65% of default runs were wrong.
+- **Separation is statistical, and rare gains can fool it.** With the defaults, two tied leaders whose gains vary in every few orders were told apart in about 4 of 1,000 runs. Without teams, the default `min_pairs` almost always sees a gain that only comes when a contributor joins first. With 100 contributors and such a leader, 240 of 1,000 runs separated it and the rest spent their budget, while with `min_pairs: 30`, 545 called another the separated leader. But no sample can rule out a gain that it hasn't seen. Where the gain needed two particular contributors to be the first two, 82% of default runs were wrong. For gains that rare, raise `min_pairs`, and the budget beyond it.
+- **Teams can make a gain rarer,** and the default minimum doesn't allow for that. A contributor only joins first if its team does, and it's first in its team. With such a leader in a team of 50 of the 100, 65% of default runs were wrong.
 - **To get `:separated` sooner,** give a smaller `min_pairs`, such as 30. That's only safe if you know that no large gain is rare.
 - **Above 200 contributors, a default run spends its budget and never says `:separated`,** since the minimum is then more than 1,000 pairs, and is never cut down to fit. Set `max_pairs` to at least five times the number of contributors, and to more if the gains vary. From about 450 contributors, raise `max_scores` too, or set it to `none`: each pair takes up to two scores for each contributor, so the minimum takes up to ten times the square of their number. Or give a smaller `min_pairs`, at the risk above.
 - **Memory still grows with the roster.** The cache never shrinks, and each subset in it takes a bit for each contributor, plus the table's overhead. The default `max_scores` bounds the number of subsets, and not their size. With a trivial score, a default run took a second and 350 MB with 1,000 contributors, 2.1 GB with 8,000, and 8 GB with 32,000. Lower `max_scores` to use less. With `none`, memory grows as the square of the roster: 8,000 contributors would take about 17 GB for 1,000 pairs.
