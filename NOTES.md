@@ -1,9 +1,10 @@
 # Notes
 
 ## Open questions
-None.
+- What should a sampled run do if a failed exact run has left it too little budget for its first pair? It has no orders to report, and rule 5 forbids scoring more. For now it fails with `BudgetTooSmall` before any score, and keeps the order that it drew. `needed` is the scores so far, plus those that the pair lacks.
 
 ## Rules that must always hold
+They cover every method, and any mix of methods on one sampler.
 1. The shares add up to exactly the full score minus the empty score, wherever the run stopped. A team's share is exactly the sum of its members'.
 2. A contributor that never changes the score gets exactly zero.
 3. Every order has each contributor once, and teammates are next to each other at every level.
@@ -11,6 +12,8 @@ None.
 5. A run never spends more than its budget. It never scores more subsets than its limit, whether that was given or left out.
 6. A run only says that the leaders are separated if nobody else's error range reaches theirs. One that just touches reaches.
 7. A run never says that the leaders are separated before its minimum of pairs, whether that was given or left out.
+8. A report that says `exact` gives everyone precisely their mean gain over all the orders that rule 3 allows, with no rounding.
+9. An exact run is either refused before any score, or never stopped by its budget. Once it finishes, the subsets scored number exactly the roster's price.
 
 ## Other rules
 The owner has settled these:
@@ -29,3 +32,6 @@ The rest:
 - Ranges count as touching if the space between them is at most a billionth of their two margins, since rounding could have made it.
 - A bad random number loses only the order that was being drawn. The next run draws a new one from the start.
 - A share is printed to the nearest hundredth of its exact fraction. A tie goes away from zero, and 0.00 has no sign.
+- An exact report's `orders` is 1 for a lone contributor or nobody. For a roster or team of k parts, it's the least common multiple of 1 to k, times the least common multiple of what its parts would have. Empty teams aren't counted as parts.
+- A roster's fractions are too large for exact shares just when an Int can't hold that number.
+- `auto` chooses by the roster and `max_scores` alone, whatever is cached. If it samples with `max_scores` `none`, it has no limit.
