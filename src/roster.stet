@@ -4,6 +4,7 @@
 // indexes.
 
 import ./mask { Mask }
+import ./pricing
 
 // A contributor, or a named team of contributors and smaller teams.
 pub type Member = one(Text) | team(Text, List<Member>)
@@ -155,6 +156,10 @@ pub fn Roster.flat(names: [Text]) -> Roster fails DuplicateName {
 
 // The number of contributors.
 pub fn Roster.size(self) -> Size { @names.size }
+
+// Returns how many subsets an exact run scores, or none if an Int can't hold that. They're the
+// subsets that begin some order with teammates adjacent, including nobody and everyone.
+pub fn Roster.price(self) -> Int? { pricing.price(pricing.pruned(@root)) }
 
 // Returns a contributor's position in `names`.
 pub fn Roster.index_of(self, name: Str) -> Size? {

@@ -3,30 +3,11 @@
 import credit { Options, Roster, Subset }
 import ../src/helpers { roster_of }
 import ./games { arbitrary_score, numbered, seeded }
-
-fn all_orders(count: Size) -> List<List<Size>> {
-  var orders: List<List<Size>> = [[]]
-  for next in 0..count {
-    orders = orders.flat_map(order => {
-      List.filled_by(order.size + 1, at => order[..at] + [Size(next)] + order[at..])
-    })
-  }
-
-  orders
-}
-
-// The positions in an order of a contributor, or of a team's members.
-fn positions(roster: Roster, order: [Size], name: Str) -> List<Int> {
-  List.filled_by(order.size, at => at).filter(at => roster.names[order[at]].starts_with(name))
-}
+import ./listing { allowed_orders, positions }
 
 // The definition: the mean gain over every order that has each team's members adjacent.
 fn exact_share(roster: Roster, name: Str) -> F64 {
-  allowed = all_orders(roster.size()).filter(order => roster.teams.all(team => {
-    places = positions(roster, order, team.name)
-    places.last() == places[0] + places.size - 1
-  }))
-
+  allowed = allowed_orders(roster)
   total = allowed.sum(order => {
     places = positions(roster, order, name)
     score(order[..places[0] + places.size].sorted()) - score(order[..places[0]].sorted())

@@ -1,9 +1,27 @@
 // Rosters and score functions for the other tests.
 
-import credit { Options, Report, Roster, Subset }
+import credit { Member, Options, Report, Roster, Subset }
 import random
 
 pub fn numbered(count: Size) -> Roster { Roster.flat(List.filled_by(count, index => "c{index}")) }
+
+// The demo's roster.
+pub fn campaigns() -> Roster {
+  Roster.new([
+    :team("offline", [:one("tv"), :one("billboard")]),
+    :team("online", [:team("paid", [:one("search"), :one("social")]), :one("email")]),
+  ])
+}
+
+// c0 to c63, in the departments d0 to d3, each of four teams of four.
+pub fn departments() -> Roster {
+  people = List.filled_by(64, at => Member.one("c{at}"))
+  Roster.new(in_fours(in_fours(people, "t"), "d"))
+}
+
+fn in_fours(members: [Member], prefix: Str) -> List<Member> {
+  List.filled_by(members.size / 4, at => Member.team("{prefix}{at}", members[4 * at..4 * at + 4]))
+}
 
 // A score with no pattern, anywhere in Int's range.
 pub fn arbitrary_score(indexes: [Size], seed: Int) -> Int {
