@@ -17,3 +17,18 @@ pub fn members_of(shapes: [Shape], path: Str) -> List<Member> {
     }
   })
 }
+
+// Teams inside each other, `depth` deep, which each have `parts` parts.
+pub fn chain(parts: Size, depth: Size) -> Shape {
+  var shape = Shape.one
+  for _ in 0..depth { shape = :team(List.filled(parts - 1, Shape.one) + [shape]) }
+  shape
+}
+
+// A roster whose exact shares have a denominator of 58 bits, at a price under 2,000,000.
+pub fn finest_fractions() -> List<Shape> {
+  [
+    :team([:team([chain(2, 15), chain(5, 3)]), :team([chain(3, 6), chain(7, 2), :one])]),
+    chain(19, 1),
+  ]
+}

@@ -30,3 +30,21 @@ pub fn price(node: Node) -> Int? {
 
   subsets
 }
+
+// Returns a common denominator for a pruned tree's exact shares, or none if an Int can't hold it.
+// Any that it returns will do, since an Int times a gain always fits in a share's total.
+pub fn denominator(node: Node) -> Int? {
+  :team(parts) = node else return 1
+
+  // Among k parts, the chance that just these come before that one is a fraction whose denominator
+  // divides the least common multiple of 1 to k. That's far smaller than the k! orders.
+  var among = 1, within = 1
+  for at, part in parts {
+    among = try least_common_multiple(among, at + 1)
+    within = try least_common_multiple(within, try denominator(part))
+  }
+
+  among.checked_mul(within)
+}
+
+fn least_common_multiple(a: Int, b: Int) -> Int? { (a / a.gcd(b)).checked_mul(b) }
