@@ -1,5 +1,6 @@
 // Estimates each contributor's share of a joint result, by adding the contributors in random orders
-// and averaging what each one adds on joining.
+// and averaging what each one adds on joining. If the budget allows, it can give the exact mean
+// over every order instead.
 //
 //     roster = credit.Roster.flat(["tv", "search", "email"])
 //     var rng = random.new(1)
@@ -8,15 +9,18 @@
 
 pub module
 
+import ./src/beginnings
 import ./src/cache { Cache }
 import ./src/gains
 import ./src/leaders
 import ./src/orders
+import ./src/pricing
 import ./src/roster as rosters
 import ./src/scoring
 import ./src/share as shares
 import ./src/subset as subsets
 import ./src/tally { Tally }
+import ./src/weights
 
 pub type Member = rosters.Member
 pub type Roster = rosters.Roster
@@ -28,6 +32,10 @@ pub type BadRandomNumber = orders.BadRandomNumber
 
 pub type PairLimit = Int where it >= 1
 pub type RangeWidth = F64 where it > 0.0 and it.is_finite()
+
+// How to find the shares. `sampled` walks random orders. `exact` gives the mean over every order,
+// or refuses before it scores anything.
+pub type Method = sampled | exact
 
 pub data Options {
   // The most subsets to score, or none for no limit. Each one stays in memory. The default covers
@@ -45,10 +53,12 @@ pub data Options {
   // gain. With none, it's five for each contributor, or 30 if that's more. It isn't cut down to fit
   // the budget, so a roster of more than 200 needs a larger budget to be separated.
   min_pairs: Size? = none,
+  // An exact run needs `max_scores` to cover the roster's `price()`, and ignores the other options.
+  method: Method = :sampled,
 }
 
 // Why a run stopped.
-pub type Stop = separated | scores_spent | pairs_spent
+pub type Stop = separated | scores_spent | pairs_spent | exact
 
 pub data Report {
   // One share for each contributor, in the roster's order.
@@ -58,7 +68,8 @@ pub data Report {
   stop: Stop,
   empty_score: Int,
   full_score: Int,
-  // How many orders were counted, including the reverses.
+  // How many orders were counted, including the reverses. In an exact report, it's the shares'
+  // common denominator, which depends only on the roster.
   orders: Int,
   subsets_scored: Int,
 }
@@ -106,6 +117,7 @@ pub spec fn Report.stopped_rightly(self, options: Options) -> Bool {
     :separated => @separates(options.leaders) and @has_minimum(options.min_pairs)
     :scores_spent => options.max_scores is some(limit) and @subsets_scored >= limit
     :pairs_spent => @orders >= 2 * options.max_pairs
+    :exact => options.method is not :sampled
   }
 }
 
@@ -129,14 +141,24 @@ pub fn Report.ranked(self) -> List<Share> {
   @shares.sorted_by(share => -share.total)
 }
 
-// `max_scores` doesn't cover one order and its reverse, which take `needed` scores.
+// `max_scores` has to be `needed`, to cover the first order and its reverse, or an exact run's
+// price.
 pub data BudgetTooSmall { needed: Int }
 
 BudgetTooSmall is Shown {
   fn text(self) -> Text { "max_scores has to be at least {@needed} for this roster" }
 }
 
-// Samples orders until the options say to stop, and returns the shares.
+// No budget would do for an exact run, since an Int can't hold the roster's price or its shares'
+// denominator.
+pub data TooLargeForExact {}
+
+TooLargeForExact is Shown {
+  fn text(self) -> Text { "the roster is too large for exact shares" }
+}
+
+// Samples orders until the options say to stop, or takes the exact mean if they ask for that, and
+// returns the shares.
 //
 // `score` gives a subset's score, and is never asked for one that it has already given. `below(n)`
 // gives a random number from 0 to `n - 1`.
@@ -145,7 +167,7 @@ pub fn estimate<E>(
   score: fn(Subset) -> Int fails E,
   below: fn(Int) -> Int,
   options: Options = Options {},
-) -> Report fails BudgetTooSmall | BadRandomNumber | E {
+) -> Report fails BudgetTooSmall | TooLargeForExact | BadRandomNumber | E {
   claim if succeeds { result.adds_up() and result.shares.size == roster.size() }
   claim if succeeds { result.sums_teams(roster) }
   claim if succeeds {
@@ -153,7 +175,7 @@ pub fn estimate<E>(
   }
 
   claim if succeeds and options.max_scores is some(limit) { result.subsets_scored <= limit }
-  claim if succeeds { result.orders <= 2 * options.max_pairs }
+  claim if succeeds and result.stop is not :exact { result.orders <= 2 * options.max_pairs }
   claim if succeeds { result.has_width(options.range_width) }
   claim if succeeds { result.stopped_rightly(options) }
 
@@ -220,7 +242,7 @@ pub fn Sampler.run<E>(
   score: fn(Subset) -> Int fails E,
   below: fn(Int) -> Int,
   options: Options = Options {},
-) -> Report fails BudgetTooSmall | BadRandomNumber | E {
+) -> Report fails BudgetTooSmall | TooLargeForExact | BadRandomNumber | E {
   claim identical(@roster, old @roster)
   claim if succeeds { result.adds_up() and result.shares.size == @roster.size() }
   claim if succeeds { result.sums_teams(@roster) }
@@ -230,10 +252,8 @@ pub fn Sampler.run<E>(
     }
   }
 
-  claim if succeeds {
-    result.subsets_scored == @cache.scores.size and result.orders == 2 * @tally.pairs
-  }
-
+  claim if succeeds { result.subsets_scored == @cache.scores.size }
+  claim if succeeds and result.stop is not :exact { result.orders == 2 * @tally.pairs }
   claim if succeeds {
     @cache.has_end_scores(@roster, result.empty_score, result.full_score)
   }
@@ -266,6 +286,10 @@ pub fn Sampler.run<E>(
   // `score` takes a Subset, so it can't be called behind the cache's back.
   claim never uses subsets.Subset.new except [cache.ask, score, below]
 
+  if options.method is :exact {
+    return @run_exact(accept_exact(@roster, options.max_scores), score)
+  }
+
   // An order and its reverse have only the empty and the full subset in common.
   needed = max(2 * @roster.size(), 1)
   if options.max_scores is some(limit) and limit < needed { fail BudgetTooSmall { needed } }
@@ -283,6 +307,38 @@ pub fn Sampler.run<E>(
 
     if @tally.pairs >= options.max_pairs { return @report(:pairs_spent, options) }
     if not @sample_pair(score, below, options.max_scores) { return @report(:scores_spent, options) }
+  }
+}
+
+// Returns the denominator of the roster's exact shares, or fails with the reason to refuse them.
+fn accept_exact(roster: Roster, max_scores: Size?) -> Int fails BudgetTooSmall | TooLargeForExact {
+  price = roster.price() else fail TooLargeForExact {}
+  if max_scores is some(limit) and limit < price { fail BudgetTooSmall { needed: price } }
+
+  pricing.denominator(pricing.tree_of(roster)) else fail TooLargeForExact {}
+}
+
+fn Sampler.run_exact<E>(edit self, denominator: Int, score: fn(Subset) -> Int fails E) -> Report
+    fails E {
+  beginnings.score_all(@roster, edit @cache, score)
+  @exact_report(weights.totals(@roster, denominator, @cache), denominator)
+}
+
+fn Sampler.exact_report(self, totals: [i128], denominator: Int) -> Report {
+  (empty_score, full_score) = @cache.end_scores(@roster)
+  team_totals = weights.team_totals(@roster, totals)
+  Report {
+    shares: List.filled_by(@roster.size(), at => {
+      shares.exact(@roster.names[at], totals[at], denominator)
+    }),
+    teams: List.filled_by(@roster.teams.size, at => {
+      shares.exact(@roster.teams[at].name, team_totals[at], denominator)
+    }),
+    stop: :exact,
+    empty_score,
+    full_score,
+    orders: denominator,
+    subsets_scored: @cache.scores.size,
   }
 }
 

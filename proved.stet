@@ -1,7 +1,9 @@
 // Callers of the package, for the claims that are about several runs or a particular kind of score
 // function. They're only here to be proved.
 
-import ./credit { BadRandomNumber, BudgetTooSmall, Options, Report, Roster, Sampler, Subset }
+import ./credit {
+  BadRandomNumber, BudgetTooSmall, Options, Report, Roster, Sampler, Subset, TooLargeForExact,
+}
 import ./src/cache
 import ./src/orders
 import ./src/scoring
@@ -41,7 +43,7 @@ pub fn run_after<E>(
   last_run: Options,
   score: fn(Subset) -> Int fails E,
   below: fn(Int) -> Int,
-) -> Report fails BudgetTooSmall | BadRandomNumber | E {
+) -> Report fails BudgetTooSmall | TooLargeForExact | BadRandomNumber | E {
   claim if succeeds {
     scoring.has_ends(roster, score, result.empty_score, result.full_score)
   }
@@ -65,7 +67,7 @@ pub fn run_after<E>(
 
 // A whole example, which shows that a real score function can meet the conditions of those claims.
 pub fn only_one_matters(roster: Roster, name: Str, below: fn(Int) -> Int) -> Report
-    fails BudgetTooSmall | BadRandomNumber {
+    fails BudgetTooSmall | TooLargeForExact | BadRandomNumber {
   require roster.index_of(name) is not none
   claim if succeeds { result.empty_score == 3 and result.full_score == 10 }
   claim if succeeds {
@@ -86,7 +88,7 @@ pub fn with_valid_input(
   score: fn(Subset) -> Int,
   below: fn(Int) -> Int,
   options: Options,
-) -> Report fails BudgetTooSmall | BadRandomNumber {
+) -> Report fails BudgetTooSmall | TooLargeForExact | BadRandomNumber {
   claim (fails BudgetTooSmall) == is_too_small(options.max_scores, roster)
   claim if orders.are_in_range(below) and not is_too_small(options.max_scores, roster) { succeeds }
 
@@ -100,7 +102,7 @@ pub fn continued_with_valid_input(
   last_run: Options,
   score: fn(Subset) -> Int,
   below: fn(Int) -> Int,
-) -> Report fails BudgetTooSmall | BadRandomNumber {
+) -> Report fails BudgetTooSmall | TooLargeForExact | BadRandomNumber {
   claim (fails BudgetTooSmall) == is_too_small(last_run.max_scores, roster)
   claim if orders.are_in_range(below) and not is_too_small(last_run.max_scores, roster) { succeeds }
 
@@ -115,7 +117,7 @@ pub fn with_default_minimum<E>(
   others: Options,
   score: fn(Subset) -> Int fails E,
   below: fn(Int) -> Int,
-) -> Report fails BudgetTooSmall | BadRandomNumber | E {
+) -> Report fails BudgetTooSmall | TooLargeForExact | BadRandomNumber | E {
   claim if succeeds and result.stop is :separated {
     result.orders / 2 >= 30 and result.orders / 2 >= 5 * roster.names.size
   }
@@ -131,7 +133,7 @@ pub fn with_default_limit<E>(
   others: Options,
   score: fn(Subset) -> Int fails E,
   below: fn(Int) -> Int,
-) -> Report fails BudgetTooSmall | BadRandomNumber | E {
+) -> Report fails BudgetTooSmall | TooLargeForExact | BadRandomNumber | E {
   claim if succeeds {
     result.subsets_scored <= 2_000_000 or cache.ask.calls.size == 0
   } except [score]

@@ -22,6 +22,7 @@ fn print_report(report: Report) {
   reason = match report.stop {
     :separated => "The leader is clear"
     :scores_spent | :pairs_spent => "The budget is spent"
+    :exact => "The shares are exact"
   }
 
   Console.print("{reason} after {report.orders} orders and {report.subsets_scored} scores.")

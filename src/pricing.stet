@@ -1,10 +1,12 @@
 // What exact shares take, which depends only on how the teams nest.
 
-import ./roster { Node }
+import ./roster { Node, Roster }
 
-// Returns the tree without its empty teams, and with each team of one part replaced by that part.
-// It allows the same orders, and any team in it has at least two parts, unless it has nobody.
-pub fn pruned(node: Node) -> Node {
+// Returns the roster's tree, pruned of its empty teams, and with each team of one part replaced by
+// that part. It allows the same orders.
+pub fn tree_of(roster: Roster) -> Node { pruned(roster.root) }
+
+fn pruned(node: Node) -> Node {
   :team(parts) = node else return node
   var kept = List<Node>()
   for part in parts {

@@ -1,17 +1,17 @@
 import ./helpers { Shape, roster_of }
 
-fn tree_of(shapes: [Shape]) -> Node { pruned(roster_of(shapes).root) }
+fn tree_from(shapes: [Shape]) -> Node { tree_of(roster_of(shapes)) }
 
 test "without teams, the denominator is the least common multiple of the sizes" {
   (size, expected) = each((0, 1), (1, 1), (4, 12), (20, 232_792_560), (42, 219_060_189_739_591_200))
-  expect denominator(tree_of(List.filled(size, Shape.one))) == expected
-  expect denominator(tree_of(List.filled(43, Shape.one))) is none
+  expect denominator(tree_from(List.filled(size, Shape.one))) == expected
+  expect denominator(tree_from(List.filled(43, Shape.one))) is none
 }
 
 test "a team's denominator has room for each of its parts'" {
   pair = Shape.team([:one, :one, :team([])])
   trio = Shape.team([:one, :one, :team([:one])])
-  expect denominator(tree_of([pair, pair, trio])) == 6 * 6
+  expect denominator(tree_from([pair, pair, trio])) == 6 * 6
 }
 
 const promised_price = 2_000_000
@@ -94,7 +94,7 @@ test "no roster at a price of 2,000,000 or less has too large a denominator" {
 
   // The search and the package agree on a roster that's near the limit.
   lowest = search.lowest_price([1 << 18, 2_187, 125, 49, 11, 13, 17, 19])
-  tree = tree_of(helpers.finest_fractions())
+  tree = tree_from(helpers.finest_fractions())
   expect lowest == 1_900_484 and price(tree) == lowest
   expect denominator(tree) == (1 << 18) * 2_187 * 125 * 49 * 11 * 13 * 17 * 19
 }

@@ -52,6 +52,18 @@ pub spec fn Node.has_branch(self, from: Int, to: Int) -> Bool {
     or (self is :team(parts) and any part in parts { part.has_branch(from, to) })
 }
 
+// Returns the set with this node's contributors in it too.
+internal fn Node.added_to(self, take set: Mask) -> Mask {
+  match self {
+    :one(index) => set.add(index)
+    :team(parts) => {
+      for part in parts { set = part.added_to(set) }
+    }
+  }
+
+  set
+}
+
 // The team has the contributors `from..to`, counting those in its own teams.
 pub data Team { name: Text, from: Size, to: Size }
 
@@ -159,7 +171,7 @@ pub fn Roster.size(self) -> Size { @names.size }
 
 // Returns how many subsets an exact run scores, or none if an Int can't hold that. They're the
 // subsets that begin some order with teammates adjacent, including nobody and everyone.
-pub fn Roster.price(self) -> Int? { pricing.price(pricing.pruned(@root)) }
+pub fn Roster.price(self) -> Int? { pricing.price(pricing.tree_of(self)) }
 
 // Returns a contributor's position in `names`.
 pub fn Roster.index_of(self, name: Str) -> Size? {

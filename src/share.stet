@@ -5,7 +5,8 @@ import ./series { Series }
 
 pub data Share {
   name: Text,
-  // The share is exactly `total / orders`: all that it added, over the orders that were counted.
+  // The share is exactly `total / orders`: all that it added, over the orders that were counted. In
+  // an exact report, `orders` is just a common denominator.
   total: i128,
   orders: Int,
   standard_error: F64,
@@ -23,6 +24,10 @@ pub fn from_series(take name: Text, series: Series, range_width: F64) -> Share {
     standard_error,
     margin: range_width * standard_error,
   }
+}
+
+pub fn exact(take name: Text, total: i128, denominator: Int) -> Share {
+  Share { name, total, orders: denominator, standard_error: 0.0, margin: 0.0 }
 }
 
 // A float holds every whole number up to this one.

@@ -36,9 +36,26 @@ pub fn noisy_ladder(subset: Subset, step: Int, seed: Int) -> Int {
   indexes.sum(index => step * index) + arbitrary_score(indexes, seed) % 101
 }
 
+// A subset scores `prize` if its members have `quota` votes between them.
+pub fn vote(subset: Subset, votes: [Int], quota: Int, prize: Int) -> Int {
+  if subset.indexes().sum(index => votes[index]) >= quota { prize } else { 0 }
+}
+
+// One more than the highest member's index, or 0 for nobody.
+pub fn highest_member(subset: Subset) -> Int {
+  subset.indexes().last().map(index => index + 1) else 0
+}
+
 // The first contributor always adds 100, so it's clear of the rest from the second pair on.
 pub fn steady_gain(subset: Subset) -> Int {
   if subset.has_index(0) { 100 } else { 0 }
+}
+
+pub const exactly = Options { method: :exact }
+
+// A run that mustn't draw a random number.
+pub fn unseeded(roster: Roster, options: Options, score: fn(Subset) -> Int) -> Report {
+  credit.estimate(roster, score, _ => panic("drew"), options)
 }
 
 pub fn seeded(roster: Roster, seed: Int, options: Options, score: fn(Subset) -> Int) -> Report {

@@ -137,6 +137,7 @@ fn compare(shapes: [Shape], seed: Int, runs: [Run]) -> List<Ending> {
       match failure {
         BudgetTooSmall(_) => Ending.refused
         BadRandomNumber(_) => Ending.bad_number
+        credit.TooLargeForExact(_) => panic("only an exact run is refused as too large")
         Offline(_) => Ending.failed_score
       }
     }
