@@ -34,13 +34,16 @@ pub type PairLimit = Int where it >= 1
 pub type RangeWidth = F64 where it > 0.0 and it.is_finite()
 
 // How to find the shares. `sampled` walks random orders. `exact` gives the mean over every order,
-// or refuses before it scores anything.
-pub type Method = sampled | exact
+// or refuses before it scores anything. `auto` is `exact` unless that would be refused, and then
+// `sampled`. If there's no limit on scores, it chooses as if there were the default one.
+pub type Method = sampled | exact | auto
+
+const default_max_scores = 2_000_000
 
 pub data Options {
   // The most subsets to score, or none for no limit. Each one stays in memory. The default covers
   // 1,000 pairs of 1,000 contributors.
-  max_scores: Size? = 2_000_000,
+  max_scores: Size? = default_max_scores,
   // The most pairs to count. A pair is an order and its reverse.
   max_pairs: PairLimit = 1_000,
   // How many standard errors an error range reaches on each side of its share. The default is wide
@@ -286,9 +289,7 @@ pub fn Sampler.run<E>(
   // `score` takes a Subset, so it can't be called behind the cache's back.
   claim never uses subsets.Subset.new except [cache.ask, score, below]
 
-  if options.method is :exact {
-    return @run_exact(accept_exact(@roster, options.max_scores), score)
-  }
+  if choose_exact(@roster, options) is some(denominator) { return @run_exact(denominator, score) }
 
   // An order and its reverse have only the empty and the full subset in common.
   needed = max(2 * @roster.size(), 1)
@@ -307,6 +308,15 @@ pub fn Sampler.run<E>(
 
     if @tally.pairs >= options.max_pairs { return @report(:pairs_spent, options) }
     if not @sample_pair(score, below, options.max_scores) { return @report(:scores_spent, options) }
+  }
+}
+
+// Returns the shares' denominator if the run is to be exact, or none if it's to be sampled.
+fn choose_exact(roster: Roster, options: Options) -> Int? fails BudgetTooSmall | TooLargeForExact {
+  match options.method {
+    :sampled => none
+    :exact => accept_exact(roster, options.max_scores)
+    :auto => accept_exact(roster, options.max_scores else default_max_scores) catch _ { none }
   }
 }
 
