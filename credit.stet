@@ -362,13 +362,13 @@ fn Sampler.has_clear_leaders(self, options: Options) -> Bool {
 }
 
 // Counts one more order and its reverse. Returns false, and counts neither, if the budget ends
-// first.
+// first. The sampler's first pair is refused instead, since there'd be nothing to report.
 fn Sampler.sample_pair<E>(
   edit self,
   score: fn(Subset) -> Int fails E,
   below: fn(Int) -> Int,
   max_scores: Size?,
-) -> Bool fails BadRandomNumber | E {
+) -> Bool fails BudgetTooSmall | BadRandomNumber | E {
   claim @cache.extends(old @cache) and @cache.kept_budget(old @cache, max_scores)
   claim if (old self).agrees_with(score) { @agrees_with(score) }
   claim @tally.pairs == old @tally.pairs + if succeeds and result { 1 } else { 0 }
@@ -382,6 +382,7 @@ fn Sampler.sample_pair<E>(
   order = @unfinished.take() else orders.draw(@roster, below)
   @unfinished = order
   proof orders.reverse_is_allowed(@roster, order)
+  if @tally.pairs == 0 and max_scores is some(limit) { @check_pair_fits(order, limit) }
 
   forward = gains.along(order, @roster, edit @cache, max_scores, score) else return false
   backward =
@@ -389,6 +390,15 @@ fn Sampler.sample_pair<E>(
   @tally.add_pair(@roster, forward, backward)
   @unfinished = none
   true
+}
+
+// A limit that covers one pair may still be too small, if a failed exact run has spent some of it.
+fn Sampler.check_pair_fits(self, order: [Size], limit: Size) fails BudgetTooSmall {
+  if @cache.scores.size + 2 * order.size <= limit { return }
+
+  missing = gains.missing_for_pair(order, @roster, @cache)
+  needed = @cache.scores.size + missing
+  if missing > 0 and needed > limit { fail BudgetTooSmall { needed } }
 }
 
 fn Sampler.report(self, stop: Stop, options: Options) -> Report {

@@ -75,6 +75,20 @@ pub fn along<E>(
   gains
 }
 
+// Returns how many scores the cache lacks, for an order that isn't empty and its reverse.
+pub fn missing_for_pair(order: [Size], roster: Roster, cache: Cache) -> Int {
+  var forward = copy roster.nobody, backward = copy roster.nobody, missing = 0
+  for done, contributor in order {
+    // The two share their ends, so one counts the empty subset, and the other the full one.
+    if not cache.scores.has(forward) { missing += 1 }
+    forward.add(contributor)
+    backward.add(order[order.size - 1 - done])
+    if not cache.scores.has(backward) { missing += 1 }
+  }
+
+  missing
+}
+
 proof fn has_everyone_once(order: [Int], count: Int) {
   require count >= 0, is_permutation(order, range_list(0, count))
   claim order.size == count

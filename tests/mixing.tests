@@ -1,0 +1,126 @@
+// Runs of different methods on one sampler.
+
+import credit { BudgetTooSmall, Method, Options, Report, Sampler, Subset }
+import random
+import ../src/helpers { Shape }
+import ./games { arbitrary_score, exactly, numbered, seeded, unseeded, vote }
+import ./listing { small_roster }
+
+data Offline {}
+
+// A sampler, with its random numbers and the subsets that it has been given scores for.
+data Session { sampler: Sampler, rng: random.Rng = random.new(1), scored: Set<List<Size>> = Set() }
+
+// The score fails after `good_calls`, if that's given.
+fn Session.run(
+  edit self,
+  options: Options,
+  score: fn(Subset) -> Int,
+  good_calls: Int? = none,
+) -> Report {
+  earlier = @scored.size
+  @sampler.run(
+    subset => {
+      if good_calls == @scored.size - earlier { fail Offline {} }
+      is_new = @scored.add(subset.indexes())
+      expect is_new
+      if options.max_scores is some(limit) { expect @scored.size <= limit }
+      score(subset)
+    },
+    n => @rng.below(n),
+    options,
+  )
+}
+
+fn six_votes(subset: Subset) -> Int { vote(subset, [4, 4, 4, 2, 2, 1], 12, 60) }
+
+test "sampled and exact runs share their scores, and nothing else" {
+  var session = Session { sampler: Sampler.new(numbered(6)) }
+  _ = session.run(Options { max_pairs: 3 }, six_votes)
+  options = Options { method: each(Method.exact, Method.auto) }
+  expect session.run(options, six_votes, good_calls: 4) fails Offline {}
+
+  exact = session.run(options, six_votes)
+  expect exact.shares.map(share => share.value()) == [14.0, 14.0, 14.0, 9.0, 9.0, 0.0]
+  expect exact == unseeded(numbered(6), exactly, six_votes) and session.scored.size == 64
+
+  later = session.run(Options { max_pairs: 10 }, _ => panic("scored"))
+  expect later.stop == :pairs_spent and later.orders == 20 and later.subsets_scored == 64
+  expect later.shares == seeded(numbered(6), 1, Options { max_pairs: 10 }, six_votes).shares
+}
+
+test "an exact run keeps an interrupted order" {
+  var session = Session { sampler: Sampler.new(numbered(6)) }
+  options = Options { max_pairs: 3 }
+  expect session.run(options, six_votes, good_calls: each(3, 15)) fails Offline {}
+  _ = session.run(exactly, six_votes)
+  later = session.run(options, six_votes)
+  expect later == Report { ..seeded(numbered(6), 1, options, six_votes), subsets_scored: 64 }
+}
+
+test "a price over the budget is refused, even if it's all cached" {
+  var session = Session { sampler: Sampler.new(numbered(6)) }
+  _ = session.run(exactly, six_votes)
+  too_few = Options { ..exactly, max_scores: 63 }
+  expect session.run(too_few, six_votes) fails BudgetTooSmall { needed: 64 }
+
+  // A sampled run goes on for as long as it needs only cached subsets.
+  sampled = session.run(Options { method: :auto, max_scores: 12, max_pairs: 5 }, six_votes)
+  expect sampled.stop == :pairs_spent and sampled.orders == 10
+}
+
+test "a first pair is refused if a failed exact run has spent its budget" {
+  var session = Session { sampler: Sampler.new(numbered(6)) }
+  expect session.run(exactly, six_votes, good_calls: 14) fails Offline {}
+
+  options = Options { max_scores: each(12, 14, 15), max_pairs: 1 }
+  _ = session.run(options, six_votes) catch BudgetTooSmall { needed } {
+    expect session.run(Options { max_scores: needed - 1 }, six_votes) fails BudgetTooSmall { .. }
+    expect session.scored.size == 14
+
+    report = session.run(Options { ..options, max_scores: needed }, six_votes)
+    expect report.subsets_scored == needed
+    expect report.shares == seeded(numbered(6), 1, options, six_votes).shares
+    return
+  }
+
+  panic("it wasn't refused")
+}
+
+type Few = Int where 0 <= it <= 20
+type Budget = Int where 0 <= it <= 70
+data Run { method: Method, max_scores: Budget?, spare_pairs: Few, good_calls: Few? }
+type Runs = List<Run> where it.size <= 8
+
+fn worth(subset: Subset) -> Int { arbitrary_score(subset.indexes(), 7) }
+
+test "in any mix of runs, each report is that of a new sampler" (shapes: List<Shape>, runs: Runs) {
+  roster = small_roster(shapes + List.filled(3, Shape.one))
+  price = try roster.price()
+  var session = Session { sampler: Sampler.new(roster) }
+  for run in runs {
+    options = Options {
+      method: run.method,
+      max_scores: run.max_scores,
+      max_pairs: 1 + run.spare_pairs,
+    }
+
+    can_pay = price <= (run.max_scores else price)
+    earlier = session.scored.size
+    report = session.run(options, worth, run.good_calls) catch failure {
+      if failure is Offline(_) { continue }
+      expect failure is BudgetTooSmall { needed } and needed > try run.max_scores
+      expect not can_pay and session.scored.size == earlier
+      continue
+    }
+
+    expect report.subsets_scored == session.scored.size
+    if run.method is not :sampled and can_pay {
+      expect report == unseeded(roster, exactly, worth) and report.subsets_scored == price
+    } else {
+      unbroken = seeded(roster, 1, Options { max_pairs: report.orders / 2 }, worth)
+      expect run.method is not :exact and report.stop is not :exact
+      expect report.shares == unbroken.shares and report.teams == unbroken.teams
+    }
+  }
+}
