@@ -2,7 +2,7 @@
 
 part lemmas/orders
 
-import ./roster { Member, Node, Roster, names_in, teams_in }
+import ./roster { Member, Node, Roster, contributors_of, names_in, teams_in }
 
 // The source of random numbers was asked for one from 0 to `limit - 1`, and gave `number`.
 pub data BadRandomNumber { number: Int, limit: Int }

@@ -1,15 +1,79 @@
 // What exact shares take, which depends only on how the teams nest.
 
-import ./roster { Node, Roster }
+part lemmas/pricing
+
+import ./roster { Node, Roster, contributors_of }
+
+// What `tree_of` returns.
+pub spec fn shape(roster: Roster) -> Node { tidied(roster.root) }
+
+pub spec fn tidied(node: Node) -> Node {
+  :team(parts) = node else return node
+  kept = tidied_parts(parts)
+  if kept.size == 1 { kept[0] } else { :team(kept) }
+}
+
+pub spec fn tidied_parts(parts: [Node]) -> [Node] {
+  claim result.size <= parts.size
+
+  if parts.is_empty() { return [] }
+  last = tidied(parts[parts.size - 1])
+  tidied_parts(parts[..parts.size - 1]) + if last is :team([]) { [] } else { [last] }
+}
+
+// Says whether every part has somebody, at every level.
+pub spec fn is_tidy(node: Node) -> Bool {
+  :team(parts) = node else return true
+  every part in parts { part.contributors().size > 0 and is_tidy(part) }
+}
+
+// The price, however large. `beginnings` shows that it counts the right subsets.
+pub spec fn subset_count(node: Node) -> Int {
+  match node {
+    :one(_) => 2
+    :team(parts) => subsets_among(parts)
+  }
+}
+
+pub spec fn subsets_among(parts: [Node]) -> Int {
+  if parts.is_empty() { return 1 }
+  last = parts.size - 1
+  2 * subsets_among(parts[..last]) + choices(last) * (subset_count(parts[last]) - 2)
+}
+
+// The number of ways to choose some of `count` parts.
+pub spec fn choices(count: Int) -> Int {
+  claim result >= 1
+
+  if count <= 0 { 1 } else { 2 * choices(count - 1) }
+}
+
+// Says whether `weight` can be divided by any count of the node's parts, and then by any count of
+// one of their parts, and so on down.
+pub spec fn divides_evenly(node: Node, weight: Int) -> Bool {
+  :team(parts) = node else return true
+  every count in 1..=parts.size {
+    weight % count == 0 and every part in parts { divides_evenly(part, weight / count) }
+  }
+}
 
 // Returns the roster's tree, pruned of its empty teams, and with each team of one part replaced by
 // that part. It allows the same orders.
-pub fn tree_of(roster: Roster) -> Node { pruned(roster.root) }
+pub fn tree_of(roster: Roster) -> Node {
+  claim result == shape(roster) and is_tidy(result)
+
+  proof tidying_keeps_everyone(roster.root)
+  pruned(roster.root)
+}
 
 fn pruned(node: Node) -> Node {
+  claim result == tidied(node)
+
   :team(parts) = node else return node
   var kept = List<Node>()
-  for part in parts {
+  for done, part in parts {
+    invariant kept == tidied_parts(parts[..done])
+
     smaller = pruned(part)
     if smaller is not :team([]) { kept.push(smaller) }
   }
@@ -19,11 +83,22 @@ fn pruned(node: Node) -> Node {
 
 // Returns how many subsets begin some order of a pruned tree, or none if an Int can't hold that.
 pub fn price(node: Node) -> Int? {
+  proved require is_tidy(node)
+  claim if result is some(count) {
+    count == subset_count(node)
+  } else {
+    subset_count(node) > Int.max_value()
+  }
+
   :team(parts) = node else return 2
 
   // The subsets of the parts so far, and those among them that split no part.
   var subsets = 1, unsplit = 1
-  for part in parts {
+  for done, part in parts {
+    invariant subsets == subsets_among(parts[..done]) and unsplit == choices(done)
+
+    proof more_parts_cost_more(parts, done)
+
     // The next part is wholly out, wholly in, or the only one that's split.
     splits = (try price(part)) - 2
     subsets = try Int.of(2 * i128(subsets) + i128(unsplit) * splits)
@@ -36,17 +111,32 @@ pub fn price(node: Node) -> Int? {
 // Returns a common denominator for a pruned tree's exact shares, or none if an Int can't hold it.
 // Any that it returns will do, since an Int times a gain always fits in a share's total.
 pub fn denominator(node: Node) -> Int? {
+  claim if result is some(found) { found > 0 and divides_evenly(node, found) }
+
   :team(parts) = node else return 1
 
   // Among k parts, the chance that just these come before that one is a fraction whose denominator
   // divides the least common multiple of 1 to k. That's far smaller than the k! orders.
   var among = 1, within = 1
-  for at, part in parts {
-    among = try least_common_multiple(among, at + 1)
-    within = try least_common_multiple(within, try denominator(part))
+  for done, part in parts {
+    invariant suits(parts, done, among, within)
+
+    inner = try denominator(part)
+    spec earlier = (among, within)
+    among = try least_common_multiple(among, done + 1)
+    within = try least_common_multiple(within, inner)
+    proof suits_one_more(parts, done, earlier.0, earlier.1, inner, among, within)
   }
 
+  proof product_divides_evenly(parts, among, within)
   among.checked_mul(within)
 }
 
-fn least_common_multiple(a: Int, b: Int) -> Int? { (a / a.gcd(b)).checked_mul(b) }
+fn least_common_multiple(a: Int, b: Int) -> Int? {
+  require a > 0, b > 0
+  claim if result is some(multiple) { multiple > 0 and multiple % a == 0 and multiple % b == 0 }
+
+  divisor = a.gcd(b)
+  proof is_common_multiple(a, b, divisor)
+  (a / divisor).checked_mul(b)
+}

@@ -46,6 +46,8 @@ pub spec fn Node.contributors(self) -> [Int] {
   }
 }
 
+pub spec fn contributors_of(parts: [Node]) -> [Int] { parts.flat_map(part => part.contributors()) }
+
 // Says whether this node, or one under it, has just the contributors `from..to`.
 pub spec fn Node.has_branch(self, from: Int, to: Int) -> Bool {
   @contributors() == range_list(from, to)
@@ -171,7 +173,12 @@ pub fn Roster.size(self) -> Size { @names.size }
 
 // Returns how many subsets an exact run scores, or none if an Int can't hold that. They're the
 // subsets that begin some order with teammates adjacent, including nobody and everyone.
-pub fn Roster.price(self) -> Int? { pricing.price(pricing.tree_of(self)) }
+pub fn Roster.price(self) -> Int? {
+  spec count = pricing.subset_count(pricing.shape(self))
+  claim if result is some(price) { price == count } else { count > Int.max_value() }
+
+  pricing.price(pricing.tree_of(self))
+}
 
 // Returns a contributor's position in `names`.
 pub fn Roster.index_of(self, name: Str) -> Size? {

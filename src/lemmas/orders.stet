@@ -2,8 +2,6 @@
 
 part of orders
 
-spec fn contributors_of(parts: [Node]) -> [Int] { parts.flat_map(part => part.contributors()) }
-
 proof fn picking_reorders(parts: [Node], picks: [Int]) {
   require is_permutation(picks, range_list(0, parts.size))
   require every pick in picks { 0 <= pick < parts.size }

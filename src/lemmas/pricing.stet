@@ -1,0 +1,147 @@
+// Why pruning loses nobody, a price that overflows is too large, and the denominator divides
+// evenly.
+
+part of pricing
+
+pub spec fn are_tidy(parts: [Node]) -> Bool {
+  every part in parts { part.contributors().size > 0 and is_tidy(part) }
+}
+
+pub proof fn shape_has_everyone(roster: Roster) {
+  claim is_tidy(shape(roster)) and shape(roster).contributors() == range_list(0, roster.names.size)
+
+  tidying_keeps_everyone(roster.root)
+}
+
+pub proof fn tidying_keeps_everyone(node: Node) {
+  claim tidied(node).contributors() == node.contributors() and is_tidy(tidied(node))
+
+  if node is :team(parts) {
+    tidying_keeps_parts(parts)
+    kept = tidied_parts(parts)
+    if kept.size == 1 { prove contributors_of(kept) == kept[0].contributors() }
+  }
+}
+
+pub proof fn tidying_keeps_parts(parts: [Node]) {
+  claim contributors_of(tidied_parts(parts)) == contributors_of(parts)
+  claim are_tidy(tidied_parts(parts))
+
+  if parts.size > 0 {
+    tidying_keeps_parts(parts[..parts.size - 1])
+    tidying_keeps_everyone(parts[parts.size - 1])
+    last_part_comes_last(parts)
+    last = tidied(parts[parts.size - 1])
+    if last is :team(inner) and inner.size > 0 { last_part_comes_last(inner) }
+    if last is not :team([]) { last_part_comes_last(tidied_parts(parts)) }
+  }
+}
+
+pub proof fn last_part_comes_last(parts: [Node]) {
+  require parts.size > 0
+  claim contributors_of(parts)
+    == contributors_of(parts[..parts.size - 1]) + parts[parts.size - 1].contributors()
+}
+
+proof fn somebody_costs_two(node: Node) {
+  require is_tidy(node), node.contributors().size > 0
+  claim subset_count(node) >= 2
+
+  if node is :team(parts) { more_parts_cost_more(parts, 0) }
+}
+
+proof fn more_parts_cost_more(parts: [Node], at: Int) {
+  require are_tidy(parts), 0 <= at < parts.size
+  claim 2 <= subset_count(parts[at]) <= subsets_among(parts[..at + 1]) <= subsets_among(parts)
+
+  last = parts.size - 1
+  somebody_costs_two(parts[last])
+  mul_monotonic(1, choices(last), subset_count(parts[last]) - 2)
+  if last > 0 { more_parts_cost_more(parts[..last], min(at, last - 1)) }
+}
+
+// Says whether `among` and `within` have the factors that the first `done` parts need.
+spec fn suits(parts: [Node], done: Int, among: Int, within: Int) -> Bool {
+  0 <= done <= parts.size
+    and among > 0
+    and within > 0
+    and (every count in 1..=done { among % count == 0 })
+    and every at in 0..done { divides_evenly(parts[at], within) }
+}
+
+proof fn suits_one_more(
+  parts: [Node],
+  done: Int,
+  among: Int,
+  within: Int,
+  inner: Int,
+  next_among: Int,
+  next_within: Int,
+) {
+  require suits(parts, done, among, within), done < parts.size
+  require inner > 0, divides_evenly(parts[done], inner)
+  require next_among > 0, next_among % among == 0, next_among % (done + 1) == 0
+  require next_within > 0, next_within % within == 0, next_within % inner == 0
+  claim suits(parts, done + 1, next_among, next_within)
+
+  prove every count in 1..=done { next_among % count == 0 } by {
+    dividing_a_multiple(among, next_among / among, count)
+  }
+
+  multiple_divides_evenly(parts[done], inner, next_within / inner)
+  prove every at in 0..done { divides_evenly(parts[at], next_within) } by {
+    multiple_divides_evenly(parts[at], within, next_within / within)
+  }
+}
+
+proof fn product_divides_evenly(parts: [Node], among: Int, within: Int) {
+  require suits(parts, parts.size, among, within)
+  claim every count in 1..=parts.size {
+    among * within % count == 0
+      and every part in parts { divides_evenly(part, among * within / count) }
+  } by {
+    dividing_a_multiple(among, within, count)
+    prove every part in parts { divides_evenly(part, among * within / count) } by {
+      multiple_divides_evenly(part, within, among / count)
+    }
+  }
+}
+
+proof fn multiple_divides_evenly(node: Node, weight: Int, times: Int) {
+  require divides_evenly(node, weight)
+  claim divides_evenly(node, weight * times)
+
+  if node is :team(parts) {
+    prove every count in 1..=parts.size {
+      weight * times % count == 0
+        and every part in parts { divides_evenly(part, weight * times / count) }
+    } by {
+      dividing_a_multiple(weight, times, count)
+      prove every part in parts { divides_evenly(part, weight * times / count) } by {
+        multiple_divides_evenly(part, weight / count, times)
+      }
+    }
+  }
+}
+
+proof fn is_common_multiple(a: Int, b: Int, divisor: Int) {
+  require a > 0, b > 0, divisor > 0, a % divisor == 0, b % divisor == 0
+  claim a / divisor * b > 0 and a / divisor * b % a == 0 and a / divisor * b % b == 0
+
+  dividing_a_multiple(a, b, divisor)
+  dividing_a_multiple(b, a, divisor)
+  divides_exactly(a / divisor * b, b, a / divisor)
+  divides_exactly(a / divisor * b, a, b / divisor)
+}
+
+proof fn dividing_a_multiple(number: Int, times: Int, divisor: Int) {
+  require divisor > 0, number % divisor == 0
+  claim number * times % divisor == 0 and number * times / divisor == number / divisor * times
+
+  divides_exactly(number * times, divisor, number / divisor * times)
+}
+
+pub proof fn divides_exactly(number: Int, divisor: Int, quotient: Int) {
+  require divisor > 0, number == quotient * divisor
+  claim number % divisor == 0 and number / divisor == quotient
+}
