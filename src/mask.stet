@@ -13,6 +13,21 @@ pub spec fn Mask.is_joined(self, others: Mask, added: Int) -> Bool {
   every index: Int { @holds(index) == (others.holds(index) or index == added) }
 }
 
+// This set with the indexes in it too, apart from any that it has no room for.
+pub spec fn Mask.plus(self, indexes: [Int]) -> Mask {
+  opaque
+
+  claim result.words.size == @words.size
+  claim every index: Int {
+    result.holds(index) == (@holds(index) or (indexes.has(index) and 0 <= index < 64 * @words.size))
+  }
+
+  last = indexes.last() else return self
+  var set = @plus(indexes[..indexes.size - 1])
+  if 0 <= last < 64 * set.words.size { set.add(last) }
+  set
+}
+
 // Returns an empty set with room for `count` contributors.
 pub fn Mask.empty(count: Size) -> Mask {
   claim result.words.size == count.ceil_div(64)
@@ -54,6 +69,22 @@ pub proof fn same_members_are_equal(a: Mask, b: Mask) {
   prove every at in 0..a.words.size { a.words[at] == b.words[at] } by {
     same_bits_are_equal(a.words[at], b.words[at])
   }
+}
+
+// It doesn't matter in what order or in how many steps the members are added.
+pub proof fn adding_in_two_steps(set: Mask, first: [Int], second: [Int], all: [Int]) {
+  require every index: Int { all.has(index) == (first.has(index) or second.has(index)) }
+  claim set.plus(first).plus(second) == set.plus(all)
+
+  same_members_are_equal(set.plus(first).plus(second), set.plus(all))
+}
+
+pub proof fn adding_in_any_order(set: Mask, indexes: [Int], reordered: [Int]) {
+  require is_permutation(indexes, reordered)
+  claim set.plus(indexes) == set.plus(reordered)
+
+  permutation_has_same_items(indexes, reordered)
+  same_members_are_equal(set.plus(indexes), set.plus(reordered))
 }
 
 proof fn same_bits_are_equal(a: u64, b: u64) {

@@ -3,7 +3,7 @@
 // Contributors are numbered from 0 in the order they were listed, so each team is a range of
 // indexes.
 
-import ./mask { Mask }
+import ./mask { Mask, adding_in_two_steps }
 import ./pricing
 
 // A contributor, or a named team of contributors and smaller teams.
@@ -56,10 +56,22 @@ pub spec fn Node.has_branch(self, from: Int, to: Int) -> Bool {
 
 // Returns the set with this node's contributors in it too.
 internal fn Node.added_to(self, take set: Mask) -> Mask {
+  claim result == (old set).plus(@contributors())
+
   match self {
     :one(index) => set.add(index)
     :team(parts) => {
-      for part in parts { set = part.added_to(set) }
+      for done, part in parts {
+        invariant set == (old set).plus(contributors_of(parts[..done]))
+
+        set = part.added_to(set)
+        proof adding_in_two_steps(
+          old set,
+          contributors_of(parts[..done]),
+          part.contributors(),
+          contributors_of(parts[..done + 1]),
+        )
+      }
     }
   }
 
