@@ -60,6 +60,13 @@ pub data Options {
   method: Method = :sampled,
 }
 
+// Says whether `max_scores` is below an exact run's price, or for another method, one pair's.
+pub spec fn Options.is_too_small_for(self, roster: Roster) -> Bool {
+  limit = @max_scores else return false
+  if @method is :exact { return limit < roster.beginning_count() <= Int.max_value() }
+  limit == 0 or limit < 2 * roster.names.size
+}
+
 // Why a run stopped.
 pub type Stop = separated | scores_spent | pairs_spent | exact
 
@@ -114,13 +121,20 @@ pub spec fn Report.has_minimum(self, min_pairs: Size?) -> Bool {
   }
 }
 
+// Says whether every standard error and margin is zero.
+pub spec fn Report.has_no_errors(self) -> Bool {
+  every share in @shares + @teams {
+    identical(share.standard_error, 0.0) and identical(share.margin, 0.0)
+  }
+}
+
 // Says whether the reason that the report gives for stopping is true.
 pub spec fn Report.stopped_rightly(self, options: Options) -> Bool {
   match @stop {
     :separated => @separates(options.leaders) and @has_minimum(options.min_pairs)
     :scores_spent => options.max_scores is some(limit) and @subsets_scored >= limit
     :pairs_spent => @orders >= 2 * options.max_pairs
-    :exact => options.method is not :sampled
+    :exact => options.method is not :sampled and @has_no_errors()
   }
 }
 
@@ -212,6 +226,7 @@ pub type Sampler {
   unfinished: List<Size>?,
 }
   claim if @unfinished is some(order) { orders.is_allowed(@roster, order) }
+  claim beginnings.has_only_beginnings(@cache, @roster)
   claim @tally.contributors.size == @roster.size()
   claim @tally.sums_teams(@roster)
   claim every index, series in @tally.contributors {
@@ -231,6 +246,22 @@ pub spec fn Sampler.agrees_with<E>(self, score: fn(Subset) -> Int fails E) -> Bo
 
 // Says whether this has each score that the score function has given during the current call.
 internal spec fn Sampler.has_every_answer(self) -> Bool { @cache.has_every_answer() }
+
+// Says whether two scores for each contributor are sure to be enough for a sampled report. Only a
+// score that fails can make this false.
+internal spec fn Sampler.has_room_for_a_pair(self) -> Bool {
+  @tally.pairs > 0 or @cache.scores.size == 0 or beginnings.has_every_beginning(@cache, @roster)
+}
+
+// Says whether the report has each contributor's mean gain over every allowed order, going by the
+// scores here, which are just those that the price counts.
+pub spec fn Sampler.confirms_exact(self, report: Report) -> Bool {
+  beginnings.has_every_beginning(@cache, @roster)
+    and report.subsets_scored == @roster.beginning_count()
+    and every index, share in report.shares {
+      weights.is_mean_gain(@roster, @cache, index, share.total, report.orders)
+    }
+}
 
 pub fn Sampler.new(take roster: Roster) -> Sampler {
   claim identical(result.roster, old roster)
@@ -278,6 +309,27 @@ pub fn Sampler.run<E>(
   claim if succeeds { result.stopped_rightly(options) }
   claim @cache.extends(old @cache) and @cache.kept_budget(old @cache, options.max_scores)
   claim @tally.pairs <= max(options.max_pairs, old @tally.pairs)
+  claim if succeeds and result.stop is :exact { @confirms_exact(result) }
+  claim if succeeds and options.method is :exact { result.stop is :exact }
+
+  claim if (old self).has_room_for_a_pair() {
+    (fails BudgetTooSmall) == options.is_too_small_for(@roster)
+  }
+
+  spec no_score_failed =
+    succeeds or fails BudgetTooSmall or fails TooLargeForExact or fails BadRandomNumber
+  claim if (old self).has_room_for_a_pair() and no_score_failed { @has_room_for_a_pair() }
+  claim if fails TooLargeForExact(_) { options.method is :exact }
+  claim if orders.are_in_range(below) { never fails BadRandomNumber }
+
+  // An exact run leaves the sampled orders alone, and one that's refused does nothing at all.
+  claim if options.method is :exact or (succeeds and result.stop is :exact) {
+    identical(@tally, old @tally) and @unfinished == old @unfinished and orders.draw never called
+  } except [score]
+
+  claim if options.method is :exact and (fails BudgetTooSmall or fails TooLargeForExact) {
+    identical(self, old self) and cache.ask never called
+  } except [score]
 
   // No subset is scored twice, in this run or a later one, and each one counts toward the budget.
   claim before cache.ask(_, asked, _) { (old @cache).has_yet_to_score(asked) } except [score]
@@ -297,6 +349,7 @@ pub fn Sampler.run<E>(
 
   loop {
     invariant @cache.extends(old @cache) and @cache.has_every_answer()
+    invariant if (old self).has_room_for_a_pair() { @has_room_for_a_pair() }
 
     if @has_clear_leaders(options) {
       report = @report(:separated, options)
@@ -313,6 +366,17 @@ pub fn Sampler.run<E>(
 
 // Returns the shares' denominator if the run is to be exact, or none if it's to be sampled.
 fn choose_exact(roster: Roster, options: Options) -> Int? fails BudgetTooSmall | TooLargeForExact {
+  claim (fails BudgetTooSmall) == (options.method is :exact and options.is_too_small_for(roster))
+  claim if options.method is :exact { fails or result is not none } else { succeeds }
+  claim if succeeds and result is some(denominator) {
+    options.method is not :sampled
+      and not options.is_too_small_for(roster)
+      and roster.beginning_count() <= (options.max_scores else Int.max_value())
+      and denominator > 0
+      and pricing.divides_evenly(pricing.shape(roster), denominator)
+  }
+
+  proof pricing.price_covers_a_pair(roster)
   match options.method {
     :sampled => none
     :exact => accept_exact(roster, options.max_scores)
@@ -330,11 +394,39 @@ fn accept_exact(roster: Roster, max_scores: Size?) -> Int fails BudgetTooSmall |
 
 fn Sampler.run_exact<E>(edit self, denominator: Int, score: fn(Subset) -> Int fails E) -> Report
     fails E {
+  proved require denominator > 0, pricing.divides_evenly(pricing.shape(@roster), denominator)
+  claim @cache.scores.size <= @roster.beginning_count() by {
+    beginnings.price_counts_the_beginnings(@cache, @roster)
+  }
+
+  claim @cache.extends(old @cache)
+  claim if (old self).agrees_with(score) { @agrees_with(score) }
+  claim if succeeds {
+    @cache.has_end_scores(@roster, result.empty_score, result.full_score)
+  }
+
+  claim if succeeds {
+    result.adds_up() and result.sums_teams(@roster) and @confirms_exact(result)
+  }
+
+  claim if succeeds {
+    every index, share in result.shares {
+      share.name == @roster.names[index] and if @cache.shows_idle(index) { share.total == 0 }
+    }
+  }
+
+  claim if succeeds { result.stop is :exact and result.has_no_errors() }
+
   beginnings.score_all(@roster, edit @cache, score)
+  proof beginnings.price_counts_the_beginnings(@cache, @roster)
   @exact_report(weights.totals(@roster, denominator, @cache), denominator)
 }
 
 fn Sampler.exact_report(self, totals: [i128], denominator: Int) -> Report {
+  require totals.size == @roster.size()
+  claim result.sums_teams(@roster)
+  claim result.shares.sum(share => share.total) == totals.sum()
+
   (empty_score, full_score) = @cache.end_scores(@roster)
   team_totals = weights.team_totals(@roster, totals)
   Report {
@@ -369,9 +461,13 @@ fn Sampler.sample_pair<E>(
   below: fn(Int) -> Int,
   max_scores: Size?,
 ) -> Bool fails BudgetTooSmall | BadRandomNumber | E {
+  proved require if max_scores is some(limit) { limit >= 2 * @roster.size() }
   claim @cache.extends(old @cache) and @cache.kept_budget(old @cache, max_scores)
   claim if (old self).agrees_with(score) { @agrees_with(score) }
   claim @tally.pairs == old @tally.pairs + if succeeds and result { 1 } else { 0 }
+  claim if (old self).has_room_for_a_pair() { never fails BudgetTooSmall }
+  claim if fails BadRandomNumber(_) { identical(@cache, old @cache) }
+  claim if orders.are_in_range(below) { never fails BadRandomNumber }
   claim if succeeds and not result { max_scores is some(limit) and @cache.scores.size >= limit }
   claim before cache.ask(_, asked, _) { (old @cache).has_yet_to_score(asked) } except [score]
   claim @cache.has_every_answer() except [score]
@@ -394,6 +490,10 @@ fn Sampler.sample_pair<E>(
 
 // A limit that covers one pair may still be too small, if a failed exact run has spent some of it.
 fn Sampler.check_pair_fits(self, order: [Size], limit: Size) fails BudgetTooSmall {
+  proved require orders.is_allowed(@roster, order)
+  claim if @cache.scores.size + 2 * @roster.size() <= limit { succeeds }
+  claim if beginnings.has_every_beginning(@cache, @roster) { succeeds }
+
   if @cache.scores.size + 2 * order.size <= limit { return }
 
   missing = gains.missing_for_pair(order, @roster, @cache)

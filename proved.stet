@@ -77,20 +77,19 @@ pub fn only_one_matters(roster: Roster, name: Str, below: fn(Int) -> Int) -> Rep
   credit.estimate(roster, subset => if subset.has(name) { 10 } else { 3 }, below)
 }
 
-spec fn is_too_small(max_scores: Size?, roster: Roster) -> Bool {
-  max_scores is some(limit) and (limit == 0 or limit < 2 * roster.names.size)
-}
-
 // With a score function that can't fail and numbers that are in range, only a budget that's too
-// small for one pair is refused.
+// small for one pair is refused. For the method `exact`, it's one below the price, or a roster
+// that's too large.
 pub fn with_valid_input(
   roster: Roster,
   score: fn(Subset) -> Int,
   below: fn(Int) -> Int,
   options: Options,
 ) -> Report fails BudgetTooSmall | TooLargeForExact | BadRandomNumber {
-  claim (fails BudgetTooSmall) == is_too_small(options.max_scores, roster)
-  claim if orders.are_in_range(below) and not is_too_small(options.max_scores, roster) { succeeds }
+  claim (fails BudgetTooSmall) == options.is_too_small_for(roster)
+  claim if orders.are_in_range(below) and not options.is_too_small_for(roster) {
+    succeeds or (options.method is :exact and fails TooLargeForExact)
+  }
 
   credit.estimate(roster, score, below, options)
 }
@@ -103,10 +102,19 @@ pub fn continued_with_valid_input(
   score: fn(Subset) -> Int,
   below: fn(Int) -> Int,
 ) -> Report fails BudgetTooSmall | TooLargeForExact | BadRandomNumber {
-  claim (fails BudgetTooSmall) == is_too_small(last_run.max_scores, roster)
-  claim if orders.are_in_range(below) and not is_too_small(last_run.max_scores, roster) { succeeds }
+  claim (fails BudgetTooSmall) == last_run.is_too_small_for(roster)
+  claim if orders.are_in_range(below) and not last_run.is_too_small_for(roster) {
+    succeeds or (last_run.method is :exact and fails TooLargeForExact)
+  }
 
-  run_after(roster, earlier_runs, last_run, score, below)
+  var sampler = Sampler.new(roster)
+  for options in earlier_runs {
+    invariant sampler.has_room_for_a_pair()
+
+    _ = sampler.run(score, below, options) catch _ { continue }
+  }
+
+  sampler.run(score, below, last_run)
 }
 
 // With `min_pairs` left out, no run is separated before it has 30 pairs, and five for each

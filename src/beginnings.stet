@@ -1,14 +1,72 @@
 // Scores the subsets that begin some allowed order. In each team, such a subset splits at most one
 // part, and has all or none of every other.
 
+part lemmas/beginnings
+
 import ./cache as caches { Cache }
-import ./mask { Mask }
-import ./pricing
-import ./roster { Node, Roster }
+import ./mask { Mask, same_members_are_equal }
+import ./means { node_count }
+import ./orders { has_first, stays_together }
+import ./pricing { are_tidy, choices, is_tidy, last_part_comes_last, subset_count, subsets_among }
+import ./roster { Node, Roster, contributors_of }
 import ./subset { Subset }
+
+// Says whether the subset has some of the node's contributors, but not all.
+pub spec fn splits(subset: Mask, node: Node) -> Bool {
+  (any index in node.contributors() { subset.holds(index) })
+    and any index in node.contributors() { not subset.holds(index) }
+}
+
+pub spec fn splits_none(subset: Mask, parts: [Node]) -> Bool {
+  last = parts.last() else return true
+  not splits(subset, last) and splits_none(subset, parts[..parts.size - 1])
+}
+
+// Says whether the subset splits at most one part, at every level.
+pub spec fn begins(subset: Mask, parts: [Node]) -> Bool {
+  claim if splits_none(subset, parts) { result }
+
+  if parts.is_empty() { return true }
+  last = parts[parts.size - 1]
+  rest = parts[..parts.size - 1]
+  if not splits(subset, last) { return begins(subset, rest) }
+  last is :team(inner) and splits_none(subset, rest) and begins(subset, inner)
+}
+
+pub spec fn top_parts(roster: Roster) -> [Node] {
+  if pricing.shape(roster) is :team([]) { [] } else { [pricing.shape(roster)] }
+}
+
+pub spec fn is_beginning(roster: Roster, subset: Mask) -> Bool {
+  opaque
+  roster.fits(subset) and begins(subset, top_parts(roster))
+}
+
+pub spec fn has_only_beginnings(cache: Cache, roster: Roster) -> Bool {
+  opaque
+  every subset, _ in cache.scores { is_beginning(roster, subset) }
+}
+
+pub spec fn has_every_beginning(cache: Cache, roster: Roster) -> Bool {
+  opaque
+  every subset: Mask {
+    if is_beginning(roster, subset) { cache.scores.has(subset) }
+  }
+}
 
 // Scores those that the cache lacks.
 pub fn score_all<E>(roster: Roster, edit cache: Cache, score: fn(Subset) -> Int fails E) fails E {
+  claim cache.extends(old cache)
+  claim if has_only_beginnings(old cache, roster) { has_only_beginnings(cache, roster) }
+  claim if succeeds { has_every_beginning(cache, roster) }
+  claim if (old cache).agrees_with(roster, score) { cache.agrees_with(roster, score) }
+  claim before caches.ask(_, asked, _) { (old cache).has_yet_to_score(asked) } except [score]
+  claim cache.has_every_answer() except [score]
+  claim if succeeds {
+    cache.scores.size == old cache.scores.size + caches.ask.calls.size
+  } except [score]
+
+  proof reaches_just_the_beginnings(roster)
   score_from(roster.nobody, [pricing.tree_of(roster)], [], roster, edit cache, score)
 }
 
@@ -23,16 +81,37 @@ fn score_from<E>(
   edit cache: Cache,
   score: fn(Subset) -> Int fails E,
 ) fails E {
-  if parts.first() is some(part) {
-    rest = parts[1..]
+  proved require every subset: Mask {
+    if reaches(subset, chosen, parts, inner) { is_beginning(roster, subset) }
+  }
+
+  claim cache.extends(old cache)
+  claim if has_only_beginnings(old cache, roster) { has_only_beginnings(cache, roster) }
+  claim if succeeds {
+    every subset: Mask {
+      if reaches(subset, chosen, parts, inner) { cache.scores.has(subset) }
+    }
+  }
+
+  claim if (old cache).agrees_with(roster, score) { cache.agrees_with(roster, score) }
+  claim before caches.ask(_, asked, _) { (old cache).has_yet_to_score(asked) } except [score]
+  claim cache.has_every_answer() except [score]
+  claim if succeeds {
+    cache.scores.size == old cache.scores.size + caches.ask.calls.size
+  } except [score]
+
+  if parts.last() is some(part) {
+    rest = parts[..parts.size - 1]
     score_from(chosen, rest, inner, roster, edit cache, score)
-    score_from(part.added_to(chosen), rest, inner, roster, edit cache, score)
+    score_from(part.added_to(copy chosen), rest, inner, roster, edit cache, score)
     if inner.is_empty() and part is :team(split) {
       score_from(chosen, rest, split, roster, edit cache, score)
     }
   } else if not inner.is_empty() {
     score_from(chosen, inner, [], roster, edit cache, score)
   } else {
+    prove reaches(chosen, chosen, parts, inner)
+
     // This needs no limit, since the run was refused unless its budget covers the price.
     _ = cache.score(roster, chosen, none, score)
   }

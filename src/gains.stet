@@ -1,17 +1,11 @@
 // Walks through one order, and finds what each contributor adds on joining.
 
+import ./beginnings { allowed_order_has_only_beginnings, has_every_beginning, has_only_beginnings }
 import ./cache as caches { Cache }
 import ./mask { Mask, same_members_are_equal }
-import ./orders
+import ./orders { has_everyone_once, has_first }
 import ./roster { Roster }
 import ./subset { Subset }
-
-// Says whether the subset has just the first `count` contributors of the order.
-spec fn has_first(subset: Mask, order: [Int], count: Int) -> Bool {
-  0 <= count <= order.size and every index: Int {
-    subset.holds(index) == any at in 0..count { order[at] == index }
-  }
-}
 
 // Returns the gains by contributor's index, or none if the budget ends before the order does.
 pub fn along<E>(
@@ -23,6 +17,7 @@ pub fn along<E>(
 ) -> List<i128>? fails E {
   proved require orders.is_allowed(roster, order)
   claim cache.extends(old cache) and cache.kept_budget(old cache, max_scores)
+  claim if has_only_beginnings(old cache, roster) { has_only_beginnings(cache, roster) }
   claim if (old cache).agrees_with(roster, score) { cache.agrees_with(roster, score) }
   claim if succeeds and result is none { max_scores is some(limit) and cache.scores.size >= limit }
   claim if succeeds and result is some(found) {
@@ -51,6 +46,7 @@ pub fn along<E>(
   var gains = List.filled(roster.size(), i128(0))
   var joined = copy roster.nobody
   prove has_first(joined, order, 0)
+  proof allowed_order_has_only_beginnings(roster, order, joined, 0)
   var previous = try cache.score(roster, joined, max_scores, score)
   spec empty = previous
   for done, contributor in order {
@@ -59,6 +55,7 @@ pub fn along<E>(
     invariant cache.scores.get(roster.nobody) == empty
     invariant cache.scores.get(joined) == previous
     invariant has_first(joined, order, done)
+    invariant if has_only_beginnings(old cache, roster) { has_only_beginnings(cache, roster) }
 
     // The gains telescope, and none is overwritten, since nobody joins twice.
     invariant gains.size == roster.size() and gains.sum() == previous - empty
@@ -66,6 +63,7 @@ pub fn along<E>(
 
     joined.add(contributor)
     prove has_first(joined, order, done + 1)
+    proof allowed_order_has_only_beginnings(roster, order, joined, done + 1)
     current = try cache.score(roster, joined, max_scores, score)
     gains[contributor] = i128(current) - previous
     previous = current
@@ -77,27 +75,26 @@ pub fn along<E>(
 
 // Returns how many scores the cache lacks, for an order that isn't empty and its reverse.
 pub fn missing_for_pair(order: [Size], roster: Roster, cache: Cache) -> Int {
+  proved require orders.is_allowed(roster, order)
+  claim if has_every_beginning(cache, roster) { result == 0 }
+
+  spec reversed = order.reversed()
+  proof orders.reverse_is_allowed(roster, order)
+
   var forward = copy roster.nobody, backward = copy roster.nobody, missing = 0
   for done, contributor in order {
+    invariant has_first(forward, order, done) and has_first(backward, reversed, done)
+    invariant if has_every_beginning(cache, roster) { missing == 0 }
+
+    proof allowed_order_has_only_beginnings(roster, order, forward, done)
+
     // The two share their ends, so one counts the empty subset, and the other the full one.
     if not cache.scores.has(forward) { missing += 1 }
     forward.add(contributor)
     backward.add(order[order.size - 1 - done])
+    proof allowed_order_has_only_beginnings(roster, reversed, backward, done + 1)
     if not cache.scores.has(backward) { missing += 1 }
   }
 
   missing
-}
-
-proof fn has_everyone_once(order: [Int], count: Int) {
-  require count >= 0, is_permutation(order, range_list(0, count))
-  claim order.size == count
-  claim every index in order { 0 <= index < count }
-  claim every index in 0..count {
-    any at in 0..count { order[at] == index }
-  }
-
-  claim every at in 0..count {
-    every earlier in 0..at { order[earlier] != order[at] }
-  }
 }

@@ -3,6 +3,7 @@
 part lemmas/orders
 
 import ./roster { Member, Node, Roster, contributors_of, names_in, teams_in }
+import ./mask { Mask }
 
 // The source of random numbers was asked for one from 0 to `limit - 1`, and gave `number`.
 pub data BadRandomNumber { number: Int, limit: Int }
@@ -14,13 +15,13 @@ BadRandomNumber is Shown {
 }
 
 // Says whether `members` fill one unbroken stretch of `order`, starting at `start`.
-spec fn are_adjacent_at(members: [Int], order: [Int], start: Int) -> Bool {
+pub spec fn are_adjacent_at(members: [Int], order: [Int], start: Int) -> Bool {
   0 <= start <= order.size - members.size
     and is_permutation(order[start..start + members.size], members)
 }
 
 // Says whether the node's contributors are adjacent, and so are those of every team inside it.
-spec fn stays_together(node: Node, order: [Int]) -> Bool {
+pub spec fn stays_together(node: Node, order: [Int]) -> Bool {
   (any start in 0..=order.size { are_adjacent_at(node.contributors(), order, start) })
     and match node {
       :one(_) => true
@@ -53,6 +54,20 @@ pub proof fn allowed_order_keeps_listed_teams(members: [Member], roster: Roster,
 
 spec fn fill_a_stretch(team: [Text], names: [Text]) -> Bool {
   any start in 0..=names.size - team.size { is_permutation(names[start..start + team.size], team) }
+}
+
+// Says whether the subset has just the first `count` contributors of the order.
+pub spec fn has_first(subset: Mask, order: [Int], count: Int) -> Bool {
+  0 <= count <= order.size and every index: Int {
+    subset.holds(index) == any at in 0..count { order[at] == index }
+  }
+}
+
+// Says whether the order is made of indexes that are all different.
+pub spec fn has_no_repeats(order: [Int]) -> Bool {
+  every at in 0..order.size {
+    0 <= order[at] <= Int.max_value() and every earlier in 0..at { order[earlier] != order[at] }
+  }
 }
 
 // Says whether `below` only ever gives numbers that are in range.

@@ -2,6 +2,7 @@
 
 part lemmas/pricing
 
+import ./orders { stays_together }
 import ./roster { Node, Roster, contributors_of }
 
 // What `tree_of` returns.

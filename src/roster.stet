@@ -183,11 +183,20 @@ pub fn Roster.flat(names: [Text]) -> Roster fails DuplicateName {
 // The number of contributors.
 pub fn Roster.size(self) -> Size { @names.size }
 
+// The price, even if an Int can't hold it.
+pub spec fn Roster.beginning_count(self) -> Int {
+  opaque
+  pricing.subset_count(pricing.shape(self))
+}
+
 // Returns how many subsets an exact run scores, or none if an Int can't hold that. They're the
 // subsets that begin some order with teammates adjacent, including nobody and everyone.
 pub fn Roster.price(self) -> Int? {
-  spec count = pricing.subset_count(pricing.shape(self))
-  claim if result is some(price) { price == count } else { count > Int.max_value() }
+  claim if result is some(price) {
+    price == @beginning_count()
+  } else {
+    @beginning_count() > Int.max_value()
+  }
 
   pricing.price(pricing.tree_of(self))
 }

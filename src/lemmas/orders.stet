@@ -130,3 +130,16 @@ proof fn naming_keeps_adjacent(names: [Text], order: [Int], from: Int, to: Int) 
     prove named[start..end] == order[start..end].map(index => names.get(index) else "")
   }
 }
+
+pub proof fn has_everyone_once(order: [Int], count: Int) {
+  require count >= 0, is_permutation(order, range_list(0, count))
+  claim order.size == count
+  claim every index in order { 0 <= index < count }
+  claim every index in 0..count {
+    any at in 0..count { order[at] == index }
+  }
+
+  claim every at in 0..count {
+    every earlier in 0..at { order[earlier] != order[at] }
+  }
+}

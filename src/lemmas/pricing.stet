@@ -1,4 +1,4 @@
-// Why pruning loses nobody, a price that overflows is too large, and the denominator divides
+// Why pruning changes no order, a price that overflows is too large, and the denominator divides
 // evenly.
 
 part of pricing
@@ -37,17 +37,52 @@ pub proof fn tidying_keeps_parts(parts: [Node]) {
   }
 }
 
+pub proof fn tidying_keeps_orders(node: Node, order: [Int]) {
+  claim stays_together(tidied(node), order) == stays_together(node, order)
+
+  if node is :team(parts) {
+    tidying_keeps_everyone(node)
+    tidying_keeps_orders_of_parts(parts, order)
+  }
+}
+
+proof fn tidying_keeps_orders_of_parts(parts: [Node], order: [Int]) {
+  claim (every part in tidied_parts(parts) { stays_together(part, order) })
+    == every part in parts { stays_together(part, order) }
+
+  if parts.size > 0 {
+    tidying_keeps_orders_of_parts(parts[..parts.size - 1], order)
+    tidying_keeps_orders(parts[parts.size - 1], order)
+    prove orders.are_adjacent_at([], order, 0)
+    prove stays_together(:team([]), order)
+  }
+}
+
 pub proof fn last_part_comes_last(parts: [Node]) {
   require parts.size > 0
   claim contributors_of(parts)
     == contributors_of(parts[..parts.size - 1]) + parts[parts.size - 1].contributors()
 }
 
-proof fn somebody_costs_two(node: Node) {
-  require is_tidy(node), node.contributors().size > 0
-  claim subset_count(node) >= 2
+// A budget that covers the price also covers an order and its reverse.
+pub proof fn price_covers_a_pair(roster: Roster) {
+  claim roster.beginning_count() >= max(2 * roster.names.size, 1)
 
-  if node is :team(parts) { more_parts_cost_more(parts, 0) }
+  shape_has_everyone(roster)
+  if shape(roster) is :team(parts) { everyone_costs_two(parts) }
+}
+
+proof fn everyone_costs_two(parts: [Node]) {
+  require are_tidy(parts)
+  claim subsets_among(parts) >= max(2 * contributors_of(parts).size, 1)
+
+  if parts.size > 0 {
+    last = parts.size - 1
+    last_part_comes_last(parts)
+    everyone_costs_two(parts[..last])
+    if parts[last] is :team(inner) { everyone_costs_two(inner) }
+    mul_monotonic(1, choices(last), subset_count(parts[last]) - 2)
+  }
 }
 
 proof fn more_parts_cost_more(parts: [Node], at: Int) {
@@ -55,7 +90,7 @@ proof fn more_parts_cost_more(parts: [Node], at: Int) {
   claim 2 <= subset_count(parts[at]) <= subsets_among(parts[..at + 1]) <= subsets_among(parts)
 
   last = parts.size - 1
-  somebody_costs_two(parts[last])
+  if parts[last] is :team(inner) { everyone_costs_two(inner) }
   mul_monotonic(1, choices(last), subset_count(parts[last]) - 2)
   if last > 0 { more_parts_cost_more(parts[..last], min(at, last - 1)) }
 }
