@@ -1,10 +1,21 @@
 // What an exact share is, for claims: the mean gain over a list of every allowed order.
 
-part lemmas/means
+part lemmas/listing, lemmas/means
 
 import ./cache { Cache }
 import ./mask { Mask, adding_in_any_order, adding_in_two_steps }
-import ./roster { Node, contributors_of }
+import ./orders as allowed { are_adjacent_at, stays_together }
+import ./pricing { are_tidy, is_tidy }
+import ./roster { Node, Roster, contributors_of }
+
+// The list has each allowed order once, and nothing else.
+pub proof fn lists_each_allowed_order_once(roster: Roster, order: [Int]) {
+  claim orders_of(pricing.shape(roster)).count_of(order) == Int(allowed.is_allowed(roster, order))
+
+  pricing.shape_has_everyone(roster)
+  pricing.tidying_keeps_orders(roster.root, order)
+  listing_a_node(pricing.shape(roster), order)
+}
 
 // The orders of the node's contributors that keep its teams together.
 pub spec fn orders_of(node: Node) -> [List<Int>] {

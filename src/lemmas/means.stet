@@ -74,6 +74,19 @@ pub proof fn any_part_can_lead(parts: [Node], at: Int) {
     == contributors_of(parts[..at]) + contributors_of(parts[at + 1..])
 }
 
+pub proof fn counting_one_part(parts: [Node], at: Int, index: Int) {
+  require 0 <= at < parts.size
+  claim contributors_of(parts).count_of(index)
+    == parts[at].contributors().count_of(index) + contributors_of(parts.without(at)).count_of(index)
+
+  any_part_can_lead(parts, at)
+  permutation_count_of(
+    parts[at].contributors() + contributors_of(parts.without(at)),
+    contributors_of(parts),
+    index,
+  )
+}
+
 proof fn gain_in_two_steps(cache: Cache, contributor: Int, before: Mask, start: [Int], end: [Int]) {
   claim gain(cache, contributor, before, start + end)
     == gain(cache, contributor, before, start) + gain(cache, contributor, before.plus(start), end)

@@ -184,7 +184,7 @@ proof fn weighing_parts(account: Account, parts: [Node], count: Int, before: Mas
     others = parts.without(at)
     weighing_parts(account, parts, at, before, weight)
     pricing.last_part_comes_last(parts[..count])
-    counting_one_part(parts, at, account.index)
+    means.counting_one_part(parts, at, account.index)
     placing_follows_counts(account, parts[at], others, 0, 0, before, weight)
     counting_orders(parts)
     inner_orders_without(parts, at)
@@ -335,7 +335,7 @@ proof fn counting_led_orders(account: Account, parts: [Node], home: Int, before:
       home_in_rest = if at < home { home - 1 } else { home }
       prove others[at_in_others] == parts[at] and rest[home_in_rest] == parts[home]
       prove rest.without(home_in_rest) == others.without(at_in_others)
-      counting_one_part(others, at_in_others, account.index)
+      means.counting_one_part(others, at_in_others, account.index)
       inner_orders_without(others, at_in_others)
       outsider(account, parts[at], before)
       counting_gives_the_sum(account, rest, home_in_rest, after)
@@ -458,19 +458,6 @@ proof fn inner_orders_without(parts: [Node], at: Int) {
   } else {
     prove parts.without(0) == parts[1..]
   }
-}
-
-proof fn counting_one_part(parts: [Node], at: Int, index: Int) {
-  require 0 <= at < parts.size
-  claim contributors_of(parts).count_of(index)
-    == parts[at].contributors().count_of(index) + contributors_of(parts.without(at)).count_of(index)
-
-  means.any_part_can_lead(parts, at)
-  permutation_count_of(
-    parts[at].contributors() + contributors_of(parts.without(at)),
-    contributors_of(parts),
-    index,
-  )
 }
 
 proof fn outsider(account: Account, node: Node, before: Mask) {
