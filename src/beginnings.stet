@@ -42,6 +42,18 @@ pub spec fn is_beginning(roster: Roster, subset: Mask) -> Bool {
   roster.fits(subset) and begins(subset, top_parts(roster))
 }
 
+// Every beginning begins some allowed order. `allowed_order_has_only_beginnings` is the converse.
+pub proof fn beginning_has_an_order(roster: Roster, subset: Mask) {
+  require is_beginning(roster, subset)
+  claim any order in means.orders_of(pricing.shape(roster)) {
+    any count in 0..=order.size { has_first(subset, order, count) }
+  }
+
+  witness = lined_up(subset, top_parts(roster), [])
+  lining_up_the_roster(roster, subset)
+  means.lists_each_allowed_order_once(roster, witness)
+}
+
 pub spec fn has_only_beginnings(cache: Cache, roster: Roster) -> Bool {
   opaque
   every subset, _ in cache.scores { is_beginning(roster, subset) }

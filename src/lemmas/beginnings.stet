@@ -429,3 +429,117 @@ proof fn split_part_has_the_latest(part: Node, order: [Int], subset: Mask, count
     prove stretch[count - 1 - start] == order[count - 1]
   }
 }
+
+// An order that the subset begins. Whole parts go before `middle` or after it, and the split part
+// becomes the middle.
+spec fn lined_up(subset: Mask, parts: [Node], middle: [Int]) -> [Int] {
+  decreases (nodes_in(parts), 1)
+
+  part = parts.last() else return middle
+  rest = parts[..parts.size - 1]
+  own = part_lined_up(subset, part)
+  if splits(subset, part) { return lined_up(subset, rest, own) }
+
+  others = lined_up(subset, rest, middle)
+  if (every index in own { subset.holds(index) }) { own + others } else { others + own }
+}
+
+spec fn part_lined_up(subset: Mask, part: Node) -> [Int] {
+  decreases (node_count(part), 0)
+
+  match part {
+    :one(index) => [index]
+    :team(inner) => lined_up(subset, inner, [])
+  }
+}
+
+spec fn has_members_first(subset: Mask, order: [Int]) -> Bool {
+  every at in 0..order.size {
+    every earlier in 0..at { subset.holds(order[earlier]) or not subset.holds(order[at]) }
+  }
+}
+
+proof fn lining_up_the_roster(roster: Roster, subset: Mask) {
+  require is_beginning(roster, subset)
+
+  spec order = lined_up(subset, top_parts(roster), [])
+  claim orders.is_allowed(roster, order)
+  claim has_first(subset, order, order.find_where(index => not subset.holds(index)) else order.size)
+
+  pricing.shape_has_everyone(roster)
+  prove contributors_of(top_parts(roster)) == range_list(0, roster.names.size)
+  lining_up(subset, top_parts(roster), [], [])
+  pricing.tidying_keeps_orders(roster.root, order)
+  prove orders.are_adjacent_at([], order, 0)
+  orders.has_everyone_once(order, roster.names.size)
+}
+
+// `placed` is the part in the middle, if there is one.
+proof fn lining_up(subset: Mask, parts: [Node], middle: [Int], placed: [Node]) {
+  require splits_none(subset, parts)
+    or (begins(subset, parts) and middle.is_empty() and placed.is_empty())
+  require has_members_first(subset, middle), every part in placed { stays_together(part, middle) }
+  decreases (nodes_in(parts), 1)
+
+  spec order = lined_up(subset, parts, middle)
+  claim is_permutation(order, contributors_of(parts) + middle)
+  claim has_members_first(subset, order)
+  claim every part in parts { stays_together(part, order) }
+  claim every part in placed { stays_together(part, order) }
+
+  if parts.last() is some(last) {
+    rest = parts[..parts.size - 1]
+    own = part_lined_up(subset, last)
+    last_part_comes_last(parts)
+    lining_up_a_part(subset, last)
+    if splits(subset, last) {
+      lining_up(subset, rest, own, [last])
+      prove stays_together([last][0], order)
+    } else {
+      others = lined_up(subset, rest, middle)
+      lining_up(subset, rest, middle, placed)
+      permutation_has_same_items(own, last.contributors())
+      joining_splits_no_team(last, own, others)
+      prove every part in rest { stays_together(part, order) } by {
+        joining_splits_no_team(part, others, own)
+      }
+
+      prove every part in placed { stays_together(part, order) } by {
+        joining_splits_no_team(part, others, own)
+      }
+    }
+  }
+}
+
+proof fn lining_up_a_part(subset: Mask, part: Node) {
+  require not splits(subset, part) or (part is :team(inner) and begins(subset, inner))
+  decreases (node_count(part), 0)
+
+  spec order = part_lined_up(subset, part)
+  claim is_permutation(order, part.contributors()) and has_members_first(subset, order)
+  claim stays_together(part, order)
+
+  if part is :team(inner) {
+    if not splits(subset, part) {
+      whole_team_has_whole_parts(subset, inner, any index in part.contributors() {
+        subset.holds(index)
+      })
+    }
+
+    lining_up(subset, inner, [], [])
+  }
+
+  prove order[0..order.size] == order
+  prove orders.are_adjacent_at(part.contributors(), order, 0)
+}
+
+proof fn joining_splits_no_team(node: Node, order: [Int], more: [Int]) {
+  require stays_together(node, order)
+  claim stays_together(node, order + more) and stays_together(node, more + order)
+
+  prove (order + more)[0..order.size] == order
+  prove (more + order)[more.size..more.size + order.size] == order
+
+  means.widening(node, order + more, 0, order.size)
+  means.widening(node, more + order, more.size, more.size + order.size)
+}

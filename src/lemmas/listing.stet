@@ -10,7 +10,7 @@ spec fn is_order_of(node: Node, order: [Int]) -> Bool {
   is_permutation(order, node.contributors()) and stays_together(node, order)
 }
 
-pub spec fn arranges(parts: [Node], order: [Int]) -> Bool {
+spec fn arranges(parts: [Node], order: [Int]) -> Bool {
   is_permutation(order, contributors_of(parts))
     and every part in parts { stays_together(part, order) }
 }
