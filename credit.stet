@@ -195,6 +195,7 @@ pub fn estimate<E>(
   claim if succeeds and result.stop is not :exact { result.orders <= 2 * options.max_pairs }
   claim if succeeds { result.has_width(options.range_width) }
   claim if succeeds { result.stopped_rightly(options) }
+  claim if succeeds and result.stop is :exact { result.subsets_scored == roster.beginning_count() }
 
   // These two are about `score` itself, so they only cover one that has no effects.
   claim if succeeds {
@@ -263,6 +264,24 @@ pub spec fn Sampler.confirms_exact(self, report: Report) -> Bool {
     }
 }
 
+// If a sampler that's only been given `score` confirms a report, it has that function's mean gains.
+internal proof fn exact_report_follows_score<E>(
+  sampler: Sampler,
+  report: Report,
+  score: fn(Subset) -> Int fails E,
+) {
+  require sampler.agrees_with(score), report.adds_up(), report.sums_teams(sampler.roster)
+  claim every index, share in report.shares {
+    if sampler.confirms_exact(report) {
+      scoring.is_exact_share(sampler.roster, score, index, share.total, share.orders)
+    }
+  } by {
+    scoring.cache_speaks_for_mean(
+      sampler.cache, sampler.roster, score, index, share.total, share.orders,
+    )
+  }
+}
+
 pub fn Sampler.new(take roster: Roster) -> Sampler {
   claim identical(result.roster, old roster)
 
@@ -323,13 +342,15 @@ pub fn Sampler.run<E>(
   claim if orders.are_in_range(below) { never fails BadRandomNumber }
 
   // An exact run leaves the sampled orders alone, and one that's refused does nothing at all.
-  claim if options.method is :exact or (succeeds and result.stop is :exact) {
-    identical(@tally, old @tally) and @unfinished == old @unfinished and orders.draw never called
-  } except [score]
+  spec is_exact = options.method is :exact or (succeeds and result.stop is :exact)
+  spec is_refused = options.method is :exact and (fails BudgetTooSmall or fails TooLargeForExact)
+  claim if is_exact {
+    identical(@tally, old @tally) and @unfinished == old @unfinished
+  }
 
-  claim if options.method is :exact and (fails BudgetTooSmall or fails TooLargeForExact) {
-    identical(self, old self) and cache.ask never called
-  } except [score]
+  claim if is_exact { orders.draw never called } except [score]
+  claim if is_refused { identical(self, old self) }
+  claim if is_refused { cache.ask never called } except [score]
 
   // No subset is scored twice, in this run or a later one, and each one counts toward the budget.
   claim before cache.ask(_, asked, _) { (old @cache).has_yet_to_score(asked) } except [score]
@@ -416,6 +437,12 @@ fn Sampler.run_exact<E>(edit self, denominator: Int, score: fn(Subset) -> Int fa
   }
 
   claim if succeeds { result.stop is :exact and result.has_no_errors() }
+  claim if succeeds { result.subsets_scored == @cache.scores.size }
+  claim before cache.ask(_, asked, _) { (old @cache).has_yet_to_score(asked) } except [score]
+  claim @cache.has_every_answer() except [score]
+  claim if succeeds {
+    @cache.scores.size == old @cache.scores.size + cache.ask.calls.size
+  } except [score]
 
   beginnings.score_all(@roster, edit @cache, score)
   proof beginnings.price_counts_the_beginnings(@cache, @roster)

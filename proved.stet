@@ -54,6 +54,14 @@ pub fn run_after<E>(
     }
   }
 
+  claim if succeeds and result.stop is :exact {
+    every index, share in result.shares {
+      scoring.is_exact_share(roster, score, index, share.total, share.orders)
+    }
+  }
+
+  claim if succeeds and result.stop is :exact { roster.price() == result.subsets_scored }
+
   var sampler = Sampler.new(roster)
   for options in earlier_runs {
     // Even a run that fails keeps only true scores.
@@ -62,7 +70,9 @@ pub fn run_after<E>(
     _ = sampler.run(score, below, options) catch _ { continue }
   }
 
-  sampler.run(score, below, last_run)
+  report = sampler.run(score, below, last_run)
+  proof credit.exact_report_follows_score(sampler, report, score)
+  report
 }
 
 // A whole example, which shows that a real score function can meet the conditions of those claims.

@@ -114,6 +114,8 @@ fn score_from<E>(
 
   if parts.last() is some(part) {
     rest = parts[..parts.size - 1]
+
+    // allow(may-not-terminate): each call decides a part, or moves inside the one that's split.
     score_from(chosen, rest, inner, roster, edit cache, score)
     score_from(part.added_to(copy chosen), rest, inner, roster, edit cache, score)
     if inner.is_empty() and part is :team(split) {

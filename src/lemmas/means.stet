@@ -100,6 +100,18 @@ proof fn gain_in_two_steps(cache: Cache, contributor: Int, before: Mask, start: 
   }
 }
 
+pub proof fn gain_on_joining(cache: Cache, before: Mask, order: [Int], at: Int) {
+  require 0 <= at < order.size, every other, index in order { other == at or index != order[at] }
+  claim gain(cache, order[at], before, order)
+    == worth(cache, before.plus(order[..at + 1])) - worth(cache, before.plus(order[..at]))
+
+  prove order == order[..at + 1] + order[at + 1..] and order[..at + 1][..at] == order[..at]
+
+  gain_in_two_steps(cache, order[at], before, order[..at + 1], order[at + 1..])
+  absentee_gains_nothing(cache, order[at], before, order[..at])
+  absentee_gains_nothing(cache, order[at], before.plus(order[..at + 1]), order[at + 1..])
+}
+
 pub proof fn joined_count(starts: [List<Int>], ends: [List<Int>]) {
   claim joined(starts, ends).size == starts.size * ends.size
 
