@@ -1,6 +1,6 @@
 # credit
 
-A Stet package that estimates each contributor's share of a joint result. It adds the contributors in random orders and their reverses, and averages what each one adds on joining, which estimates its Shapley value. It stops when the leaders are clearly separated or the budget is spent.
+A Stet package that estimates each contributor's share of a joint result. It adds the contributors in random orders and their reverses, and averages what each one adds on joining, which estimates its Shapley value. It stops when the leaders are clearly separated or the budget is spent. If the budget can pay for them, it can give [exact shares](#exact-shares) instead.
 
 Add it to your program with `stet add PATH/TO/credit local/credit`.
 
@@ -45,13 +45,57 @@ demo/main.stet is a longer example, with nested teams and a run that's continued
 | `range_width` | 4.0 | How many standard errors an error range reaches on each side. |
 | `leaders` | 1 | Stop once this many contributors have ranges wholly above all the others'. With 0, the whole budget is used. |
 | `min_pairs` | 5 for each contributor, or 30 if that's more | The pairs to count before stopping for that. Contributors inside teams count, and teams don't. A number that you give is used as given, and `none` means the default. |
+| `method` | `:sampled` | `:sampled` walks random orders. `:exact` gives exact shares, or refuses. `:auto` acts as `:exact` if that wouldn't be refused, and otherwise as `:sampled`. With `max_scores: none`, it makes that choice as if the limit were 2,000,000. |
 
 ## What you get
-A `Report` has `shares` for the contributors and `teams` for the teams, with `ranked()` and `share(name)` to find them. `stop` is `:separated`, `:scores_spent` or `:pairs_spent`. It also has `empty_score`, `full_score`, `orders` and `subsets_scored`.
+A `Report` has `shares` for the contributors and `teams` for the teams, with `ranked()` and `share(name)` to find them. `stop` is `:separated`, `:scores_spent`, `:pairs_spent` or `:exact`. It also has `empty_score`, `full_score`, `orders` and `subsets_scored`.
 
 A `Share` is exactly `total / orders`, in whole numbers. `value()` is the nearest float to that, `standard_error` is its uncertainty, and `low()` and `high()` are `margin` below and above it.
 
 To go on with a larger budget, or after your score function has failed, make a `Sampler.new(roster)` and call its `run(score, below, options)` again with the same score function. It keeps every score and order. The limits count all its runs together.
+
+## Exact shares
+An exact share is a contributor's mean gain over every order that keeps teammates adjacent, so it doesn't change with the seed. For the shop above:
+
+```stet
+report = credit.estimate(roster, output, _ => 0, Options { method: :exact })
+
+Console.print("{report.stop} after {report.subsets_scored} scores")
+for share in report.ranked() { Console.print("{share}") }
+```
+```text
+exact after 16 scores
+press: 55.00 ± 0.00
+laser: 35.00 ± 0.00
+saw: 10.00 ± 0.00
+radio: 0.00 ± 0.00
+```
+
+**Only the stop tells an exact ± 0.00 from a lucky one.** A sampled share prints the same if its gains haven't varied yet, so check for `:exact`, above all with `:auto`.
+
+An exact run draws no random numbers, and ignores `max_pairs`, `min_pairs` and `leaders`. A share is still `total / orders`, but `orders` is a common denominator that depends only on the roster, and needn't be the number of orders.
+
+It scores just the subsets that begin some allowed order, including nobody and everyone. Their number is the roster's *price*, which `roster.price()` gives without scoring, or `none` if an Int can't hold it. Empty teams and teams of one add nothing.
+
+| Roster | Price |
+|-|-:|
+| The shop's 4, without teams | 16 |
+| The demo's 5, in its teams | 20 |
+| 15 without teams | 32,768 |
+| 20 without teams | 1,048,576 |
+| 21 without teams, which is over the default limit | 2,097,152 |
+| 63 without teams | none |
+| 64 in four departments, each of four teams of four | 14,800 |
+| 1,024 in pairs, pairs of pairs, and so on | 699,052 |
+
+With a trivial score, the 1,024 took a second, and the 20 took 5 seconds and under 100 MB. With no limit, 24 without teams took 84 seconds and 1 GB.
+
+A refusal comes before any score, and leaves a sampler unchanged. You get the first of these that applies:
+1. `TooLargeForExact`, if the roster has no price.
+2. `BudgetTooSmall`, with the price as `needed`, if that's above `max_scores`, whatever is cached.
+3. `TooLargeForExact`, if an Int can't hold the denominator. That never happens at a price of 2,000,000 or less. Without teams, it takes 43 contributors.
+
+A `Sampler` can mix methods, with one cache and one budget of scores. An exact run pays only for the subsets that are missing, and its report is the same whatever ran before. If your score fails, the failure comes back, under `:auto` too, and the scores so far are kept. A later sampled run carries on from the sampled orders alone. If it has none yet, and a failed exact run has left too little of `max_scores` for its first pair, it scores nothing and fails with `BudgetTooSmall`, whose `needed` covers that pair.
 
 ## Reading the results
 - **Teams change the answer.** Teammates join one after another, so the shares estimate the Owen value, which is the Shapley value among the teams and then within each.
@@ -63,22 +107,26 @@ To go on with a larger budget, or after your score function has failed, make a `
 - **Memory still grows with the roster.** The cache never shrinks, and each subset in it takes a bit for each contributor, plus the table's overhead. The default `max_scores` bounds the number of subsets, and not their size. With a trivial score, a default run took a second and 350 MB with 1,000 contributors, 2.1 GB with 8,000, and 8 GB with 32,000. Lower `max_scores` to use less. With `none`, memory grows as the square of the roster: 8,000 contributors would take about 17 GB for 1,000 pairs.
 
 ## What's proved
-These hold for any roster and budget, for `estimate` and for a `Sampler` that's continued, however its earlier runs ended. They don't rule out a panic or a call that never ends. Most of the claims are in credit.stet, and those about several calls are in proved.stet.
+These hold for any roster, budget and mix of methods, for `estimate` and for a `Sampler` that's continued, however its earlier runs ended. They don't rule out a panic or a call that never ends. Most of the claims are in credit.stet, and those about several calls are in proved.stet.
 - **The shares add up.** A report has a share for each contributor, and as fractions they add up to exactly `full_score - empty_score`. Each team's share is exactly the sum of its members'.
 - **The end scores are yours.** `empty_score` and `full_score` are what your score function gives for nobody and for everyone.
 - **A contributor that never changes the score gets exactly zero.**
 - **Teammates stay adjacent.** A roster has just the contributors and teams that you listed. Every order that's walked, forward or reversed, has each contributor once, and each of those teams in one unbroken stretch.
 - **No subset is scored twice,** in all of a sampler's runs together, though one whose score failed may be asked for again. The score function is only reached through the cache's one helper, `ask`. That `ask` calls it just once is only tested.
 - **The budget is kept.** A run never takes the count of subsets scored past `max_scores`, or of pairs past `max_pairs`, and only says that one is spent if it is. If you leave `max_scores` out, that limit is 2,000,000.
+- **Exact means exact.** If a report says `:exact`, each contributor's fraction is precisely its mean gain over all the orders that keep teammates adjacent, each counted once. Every error and margin is zero. A `:sampled` run never says `:exact`. The claim on the mean is made of a sampler's runs, and `estimate` is a new sampler's first.
+- **An exact run costs its price.** The price is the number of subsets that begin some allowed order, and is `none` just when an Int can't hold that. No run of any method scores another subset. An `:exact` run is never stopped by its budget, and when it finishes, the subsets scored number exactly the price. It draws no order and leaves the sampled ones alone, and if it's refused, it has scored nothing and changed nothing.
 - **Separated means apart.** If a report says `:separated`, it has at least its minimum of pairs, whether you gave `min_pairs` or left it out, and each leader is ahead of each other contributor by more than their two margins, as floats. Its `low()` is above their `high()` too, unless the two shares are so large that `value()` is the same for both. Each contributor's and team's margin is `range_width` times its reported `standard_error`. That those errors are right is only tested, and none of this says that the leaders are the true ones.
-- **Valid input isn't refused.** A roster is refused just when it repeats a name. With a score function that can't fail and numbers that are in range, a run fails only if `max_scores` can't cover one pair.
+- **Valid input isn't refused.** A roster is refused just when it repeats a name. With a score function that can't fail and numbers that are in range, a `:sampled` or `:auto` run fails only if `max_scores` can't cover one pair. An `:exact` run fails with `BudgetTooSmall` just when it has a price above `max_scores`, and otherwise only as too large. Which rosters are too large is only tested.
 - **A `Subset` shows the right members,** by `has`, `has_index` and `indexes`.
 - **Shares are found and ranked rightly.** `share(name)` gives the contributor or team with just that name, if there is one. `ranked()` has each contributor once, by exact total from the largest down.
 
-The claims on end scores, idle contributors and valid input speak of what your functions return, so they only cover functions that edit nothing and use no ports, and a sampler that's always given the same score function. For other score functions, the first two are proved of the scores in the cache, which has every answer that was given. The rest are proved for any functions with no effects, for the demo's, and for ones that give any sequence of scores, failures and numbers. To prove one for your own functions, repeat it on the function that calls the package, as in `claim if succeeds { result.adds_up() }`.
+The claims on end scores, idle contributors, mean gains and valid input speak of what your functions return, so they only cover functions that edit nothing and use no ports, and a sampler that's always given the same score function. For other score functions, the first three are proved of the scores in the cache, which has every answer that was given. The rest are proved for any functions with no effects, for the demo's, and for ones that give any sequence of scores, failures and numbers. To prove one for your own functions, repeat it on the function that calls the package, as in `claim if succeeds { result.adds_up() }`.
 
 ## What's only tested
-- That each share is the mean of what was added on joining. Continued runs are compared with a plain sampler, with nested teams, spent budgets, failed scores and bad random numbers, and with unbroken runs.
+- That no roster at a price of 2,000,000 or less is too large for exact shares, by a search of every shape with a model of the denominator. That `:auto` is exact whenever it may be, that `needed` is right, and that an exact `orders` depends only on the roster.
+- That in a mix of methods and failed scores, each report has the shares of an unbroken run, and a first pair is refused just when it doesn't fit.
+- That each sampled share is the mean of what was added on joining. Continued runs are compared with a plain sampler, with nested teams, spent budgets, failed scores and bad random numbers, and with unbroken runs.
 - That every allowed order is equally likely, and that the shares and their errors agree with the exact values from listing every order.
 - That the default minimum finds a leader that only gains when it joins first, and that the default limit covers 1,000 pairs of 1,000 contributors.
 - That a run stops as soon as it has its minimum of pairs and its leaders are separated, and that rounding in the errors doesn't part ranges that really touch, which is compared with exact arithmetic.
@@ -86,4 +134,4 @@ The claims on end scores, idle contributors and valid input speak of what your f
 - That `value()` is the nearest float to a share, and that a printed share is the nearest hundredth, at every size.
 
 ## What's checked as it runs
-The options' ranges are checked, and so are the names and positions that you ask a `Subset` about. So are indexes and arithmetic, where they aren't proved. Totals have 128 bits, so scores can span the whole of Int. A `Share` that you build yourself needs at least one order. Only the stack limits how deeply teams nest: 100,000 levels worked, and a million panicked.
+The options' ranges are checked, and so are the names and positions that you ask a `Subset` about. So are indexes, lookups in the cache and arithmetic, where they aren't proved. Totals have 128 bits, so scores can span the whole of Int. A `Share` that you build yourself needs at least one order. Only the stack limits how deeply teams nest: 100,000 levels worked, and a million panicked.

@@ -16,6 +16,10 @@ test "without teams, each contributor doubles the price" {
 test "teams make the price far smaller" {
   expect campaigns().price() == 20
   expect departments().price() == 14_800
+
+  var pairs = Shape.one
+  for _ in 0..10 { pairs = :team([pairs, pairs]) }
+  expect roster_of([pairs]).price() == 699_052
 }
 
 test "empty teams and teams of one add nothing to the price" {
