@@ -119,6 +119,7 @@ pub fn continued_with_valid_input(
 
   var sampler = Sampler.new(roster)
   for options in earlier_runs {
+    // Only a failed score can leave an exact run half done.
     invariant sampler.has_room_for_a_pair()
 
     _ = sampler.run(score, below, options) catch _ { continue }

@@ -124,8 +124,6 @@ fn score_from<E>(
   } else if not inner.is_empty() {
     score_from(chosen, inner, [], roster, edit cache, score)
   } else {
-    prove reaches(chosen, chosen, parts, inner)
-
     // This needs no limit, since the run was refused unless its budget covers the price.
     _ = cache.score(roster, chosen, none, score)
   }

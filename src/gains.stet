@@ -84,9 +84,9 @@ pub fn missing_for_pair(order: [Size], roster: Roster, cache: Cache) -> Int {
   var forward = copy roster.nobody, backward = copy roster.nobody, missing = 0
   for done, contributor in order {
     invariant has_first(forward, order, done) and has_first(backward, reversed, done)
-    invariant if has_every_beginning(cache, roster) { missing == 0 }
 
-    proof allowed_order_has_only_beginnings(roster, order, forward, done)
+    // A finished exact run has scored every subset that an order can need.
+    invariant if has_every_beginning(cache, roster) { missing == 0 }
 
     // The two share their ends, so one counts the empty subset, and the other the full one.
     if not cache.scores.has(forward) { missing += 1 }

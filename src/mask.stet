@@ -83,7 +83,6 @@ pub proof fn adding_in_any_order(set: Mask, indexes: [Int], reordered: [Int]) {
   require is_permutation(indexes, reordered)
   claim set.plus(indexes) == set.plus(reordered)
 
-  permutation_has_same_items(indexes, reordered)
   same_members_are_equal(set.plus(indexes), set.plus(reordered))
 }
 

@@ -12,7 +12,6 @@ import ./roster { Node, Roster, contributors_of }
 pub proof fn lists_each_allowed_order_once(roster: Roster, order: [Int]) {
   claim orders_of(pricing.shape(roster)).count_of(order) == Int(allowed.is_allowed(roster, order))
 
-  pricing.shape_has_everyone(roster)
   pricing.tidying_keeps_orders(roster.root, order)
   listing_a_node(pricing.shape(roster), order)
 }

@@ -120,6 +120,7 @@ pub fn denominator(node: Node) -> Int? {
   // divides the least common multiple of 1 to k. That's far smaller than the k! orders.
   var among = 1, within = 1
   for done, part in parts {
+    // Each part so far divides `within` evenly, and each count so far divides `among`.
     invariant suits(parts, done, among, within)
 
     inner = try denominator(part)
@@ -137,7 +138,5 @@ fn least_common_multiple(a: Int, b: Int) -> Int? {
   require a > 0, b > 0
   claim if result is some(multiple) { multiple > 0 and multiple % a == 0 and multiple % b == 0 }
 
-  divisor = a.gcd(b)
-  proof is_common_multiple(a, b, divisor)
-  (a / divisor).checked_mul(b)
+  (a / a.gcd(b)).checked_mul(b)
 }

@@ -224,6 +224,8 @@ fn number_members(members: [Member], edit names: List<Text>, edit teams: List<Te
   for done, member in members {
     invariant (old teams).is_prefix_of(teams)
       and teams.size == old teams.size + teams_in(members[..done]).size
+
+    // Each team so far has just the contributors that were listed in it.
     invariant every at in old teams.size..teams.size {
       teams[at].matches(teams_in(members[..done])[at - old teams.size], names)
     }

@@ -104,12 +104,6 @@ pub proof fn cache_speaks_for_mean<E>(
     means.lists_each_allowed_order_once(roster, order)
     cache_speaks_for_gain(cache, roster, score, contributor, order)
   }
-
-  sum_same(
-    allowed,
-    order => gain(roster, score, contributor, order),
-    order => means.gain(cache, contributor, roster.nobody, order),
-  )
 }
 
 proof fn cache_speaks_for_gain<E>(

@@ -69,7 +69,6 @@ fn add_gains(node: Node, before: Mask, weight: Int, cache: Cache, edit found: Li
         }
 
         others = parts[..at] + parts[at + 1..]
-        prove others == parts.without(at)
 
         // allow(may-not-terminate): each call places another part, or moves down the tree.
         place_others(part, others, 0, 0, before, weight, cache, edit found)

@@ -63,7 +63,6 @@ proof fn parts_stay_free(chosen: Mask, left: [Int], members: [Int]) {
 
   prove every at, index in left { (left + members)[at] == index }
   prove every at, index in members { (left + members)[left.size + at] == index }
-  prove every index in left { left.count_of(index) == 1 and not members.has(index) }
 }
 
 // A subset that doesn't split a part has it either out or in.
@@ -78,21 +77,11 @@ proof fn deciding_a_part(subset: Mask, chosen: Mask, left: [Int], part: Node) {
   claim not (is_out and is_in)
   claim agree(subset, chosen, left + members) == agree(subset, chosen, members + left)
 
-  prove every at, index in members { (left + members)[left.size + at] == index }
   prove every index in members { 0 <= index < 64 * chosen.words.size and not left.has(index) }
-  prove every index in members {
-    not chosen.holds(index) and chosen.plus(members).holds(index)
-  }
 
   prove if is_out {
     every index in members { not subset.holds(index) }
   }
-
-  prove if is_in {
-    every index in members { subset.holds(index) }
-  }
-
-  prove if is_out { not subset.holds(members[0]) }
 }
 
 proof fn nobody_is_undecided(subset: Mask, chosen: Mask) {
@@ -118,8 +107,6 @@ proof fn what_is_reached(subset: Mask, chosen: Mask, parts: [Node], inner: [Node
   if parts.last() is some(part) {
     rest = parts[..parts.size - 1]
     left = contributors_of(inner) + contributors_of(rest)
-    last_part_comes_last(parts)
-    prove undecided == left + part.contributors()
     parts_stay_free(chosen, left, part.contributors())
     deciding_a_part(subset, chosen, left, part)
     what_is_reached(subset, chosen, rest, inner)
@@ -143,7 +130,6 @@ proof fn what_is_listed(subset: Mask, chosen: Mask, parts: [Node]) {
 
   if parts.last() is some(part) {
     rest = parts[..parts.size - 1]
-    last_part_comes_last(parts)
     parts_stay_free(chosen, contributors_of(rest), part.contributors())
     deciding_a_part(subset, chosen, contributors_of(rest), part)
     what_is_listed(subset, chosen, rest)
@@ -172,25 +158,14 @@ proof fn what_splits(subset: Mask, chosen: Mask, parts: [Node], node: Node) {
     if parts.last() is some(part) {
       rest = parts[..parts.size - 1]
       left = node.contributors() + contributors_of(rest)
-      last_part_comes_last(parts)
-      prove undecided == left + part.contributors()
       parts_stay_free(chosen, left, part.contributors())
       deciding_a_part(subset, chosen, left, part)
       what_splits(subset, chosen, rest, node)
       what_splits(subset, chosen.plus(part.contributors()), rest, node)
     } else {
-      prove undecided == contributors_of(inner)
       what_is_listed(subset, chosen, inner)
-      keeping_splits(listed(chosen, inner), node, subset)
     }
   }
-}
-
-proof fn keeping_splits(subsets: [Mask], node: Node, sought: Mask) {
-  claim subsets.filter(subset => splits(subset, node)).count_of(sought)
-    == if splits(sought, node) { subsets.count_of(sought) } else { 0 }
-
-  if subsets.size > 0 { keeping_splits(subsets[..subsets.size - 1], node, sought) }
 }
 
 proof fn counting_the_listed(chosen: Mask, parts: [Node]) {
@@ -200,7 +175,6 @@ proof fn counting_the_listed(chosen: Mask, parts: [Node]) {
 
   if parts.last() is some(part) {
     rest = parts[..parts.size - 1]
-    last_part_comes_last(parts)
     parts_stay_free(chosen, contributors_of(rest), part.contributors())
     counting_the_listed(chosen, rest)
     counting_the_listed(chosen.plus(part.contributors()), rest)
@@ -220,13 +194,10 @@ proof fn counting_splits(chosen: Mask, parts: [Node], node: Node) {
     if parts.last() is some(part) {
       rest = parts[..parts.size - 1]
       left = node.contributors() + contributors_of(rest)
-      last_part_comes_last(parts)
-      prove undecided == left + part.contributors()
       parts_stay_free(chosen, left, part.contributors())
       counting_splits(chosen, rest, node)
       counting_splits(chosen.plus(part.contributors()), rest, node)
     } else {
-      prove undecided == contributors_of(inner)
       counting_the_listed(chosen, inner)
       all_but_the_ends_split(chosen, inner, node)
     }
@@ -278,10 +249,6 @@ proof fn whole_team_has_whole_parts(subset: Mask, parts: [Node], is_in: Bool) {
   claim splits_none(subset, parts)
 
   if parts.last() is some(part) {
-    left = contributors_of(parts[..parts.size - 1])
-    last_part_comes_last(parts)
-    prove every at, index in left { contributors_of(parts)[at] == index }
-    prove every at, index in part.contributors() { contributors_of(parts)[left.size + at] == index }
     whole_team_has_whole_parts(subset, parts[..parts.size - 1], is_in)
   }
 }
@@ -346,11 +313,8 @@ proof fn comparing_sizes(cache: Cache, roster: Roster, subsets: [Mask]) {
   claim cache.scores.size <= subsets.size
   claim if has_every_beginning(cache, roster) { cache.scores.size == subsets.size }
 
-  prove every subset in cache.scores.keys() { subsets.count_of(subset) == 1 }
-
   pigeonhole(cache.scores.keys(), subset => subset, subsets)
   if has_every_beginning(cache, roster) {
-    prove every subset in subsets { subsets.count_of(subset) == 1 and cache.scores.has(subset) }
     single_items_are_distinct(subsets)
     pigeonhole(subsets, subset => subset, cache.scores.keys())
   }
@@ -360,11 +324,6 @@ proof fn single_items_are_distinct(subsets: [Mask]) {
   require every subset in subsets { subsets.count_of(subset) == 1 }
   claim every at in 0..subsets.size {
     every earlier in 0..at { subsets[earlier] != subsets[at] }
-  } by {
-    prove subsets == subsets[..at] + subsets[at..]
-    prove subsets[at..].count_of(subsets[at..][0]) > 0
-    prove subsets[..at].count_of(subsets[at]) == 0
-    prove subsets[..at][earlier] == subsets[earlier]
   }
 }
 
@@ -400,13 +359,10 @@ proof fn only_the_latest_part_is_split(
 
   if parts.last() is some(part) {
     rest = parts[..parts.size - 1]
-    last_part_comes_last(parts)
     parts_stay_free(nobody, contributors_of(rest), part.contributors())
-    parts_stay_free(nobody, part.contributors(), contributors_of(rest))
     only_the_latest_part_is_split(nobody, rest, order, subset, count)
     if splits(subset, part) and part is :team(inner) {
       split_part_has_the_latest(part, order, subset, count)
-      prove contributors_of(parts).count_of(order[count - 1]) == 1
       only_the_latest_part_is_split(nobody, inner, order, subset, count)
     }
   }
@@ -416,18 +372,6 @@ proof fn split_part_has_the_latest(part: Node, order: [Int], subset: Mask, count
   require has_first(subset, order, count), orders.has_no_repeats(order)
   require stays_together(part, order), splits(subset, part)
   claim count > 0 and part.contributors().has(order[count - 1])
-
-  members = part.contributors()
-  prove count > 0
-  prove every start in 0..=order.size {
-    if orders.are_adjacent_at(members, order, start) { members.has(order[count - 1]) }
-  } by {
-    stretch = order[start..start + members.size]
-    permutation_has_same_items(stretch, members)
-    prove start < count
-    prove count < start + members.size
-    prove stretch[count - 1 - start] == order[count - 1]
-  }
 }
 
 // An order that the subset begins. Whole parts go before `middle` or after it, and the split part
@@ -467,7 +411,6 @@ proof fn lining_up_the_roster(roster: Roster, subset: Mask) {
   claim has_first(subset, order, order.find_where(index => not subset.holds(index)) else order.size)
 
   pricing.shape_has_everyone(roster)
-  prove contributors_of(top_parts(roster)) == range_list(0, roster.names.size)
   lining_up(subset, top_parts(roster), [], [])
   pricing.tidying_keeps_orders(roster.root, order)
   prove orders.are_adjacent_at([], order, 0)
@@ -498,15 +441,7 @@ proof fn lining_up(subset: Mask, parts: [Node], middle: [Int], placed: [Node]) {
     } else {
       others = lined_up(subset, rest, middle)
       lining_up(subset, rest, middle, placed)
-      permutation_has_same_items(own, last.contributors())
       joining_splits_no_team(last, own, others)
-      prove every part in rest { stays_together(part, order) } by {
-        joining_splits_no_team(part, others, own)
-      }
-
-      prove every part in placed { stays_together(part, order) } by {
-        joining_splits_no_team(part, others, own)
-      }
     }
   }
 }
@@ -529,16 +464,12 @@ proof fn lining_up_a_part(subset: Mask, part: Node) {
     lining_up(subset, inner, [], [])
   }
 
-  prove order[0..order.size] == order
   prove orders.are_adjacent_at(part.contributors(), order, 0)
 }
 
 proof fn joining_splits_no_team(node: Node, order: [Int], more: [Int]) {
   require stays_together(node, order)
   claim stays_together(node, order + more) and stays_together(node, more + order)
-
-  prove (order + more)[0..order.size] == order
-  prove (more + order)[more.size..more.size + order.size] == order
 
   means.widening(node, order + more, 0, order.size)
   means.widening(node, more + order, more.size, more.size + order.size)

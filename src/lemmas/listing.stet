@@ -21,7 +21,6 @@ proof fn listing_a_node(node: Node, order: [Int]) {
   claim orders_of(node).count_of(order) == Int(is_order_of(node, order))
 
   if is_permutation(order, node.contributors()) {
-    prove order[0..order.size] == order
     prove are_adjacent_at(node.contributors(), order, 0)
   }
 
@@ -33,14 +32,7 @@ proof fn listing_parts(parts: [Node], order: [Int]) {
   decreases (parts.sum(part => node_count(part)), parts.size + 1)
   claim arrangements(parts).count_of(order) == Int(arranges(parts, order))
 
-  if parts.size > 0 {
-    listing_led_orders(parts, parts.size, order)
-    pricing.last_part_comes_last(parts)
-    prove parts[..parts.size] == parts
-    if arranges(parts, order) {
-      permutation_count_of(order, contributors_of(parts), order[0])
-    }
-  }
+  if parts.size > 0 { listing_led_orders(parts, parts.size, order) }
 }
 
 proof fn listing_led_orders(parts: [Node], count: Int, order: [Int]) {
@@ -57,7 +49,6 @@ proof fn listing_led_orders(parts: [Node], count: Int, order: [Int]) {
     rest = parts.without(at)
     size = parts[at].contributors().size
     listing_led_orders(parts, at, order)
-    pricing.last_part_comes_last(parts[..count])
     parts_stay_distinct(parts, at)
     orders_have_everyone(parts[at])
     listing_joined(orders_of(parts[at]), arrangements(rest), size, order)
@@ -103,18 +94,7 @@ proof fn listing_one_start(start: [Int], ends: [List<Int>], order: [Int]) {
       0
     }
 
-  if ends.last() is some(last) {
-    listing_one_start(start, ends[..ends.size - 1], order)
-    prove ends.map(end => start + end)
-      == ends[..ends.size - 1].map(end => start + end) + [start + last]
-    prove (start + last)[..start.size] == start and (start + last)[start.size..] == last
-    if start.size <= order.size { prove order == order[..start.size] + order[start.size..] }
-  }
-}
-
-proof fn counted_at_most_once(members: [Int], index: Int) {
-  require are_distinct(members)
-  claim members.count_of(index) <= 1
+  if ends.last() is some(last) { listing_one_start(start, ends[..ends.size - 1], order) }
 }
 
 proof fn parts_stay_distinct(parts: [Node], at: Int) {
@@ -125,24 +105,14 @@ proof fn parts_stay_distinct(parts: [Node], at: Int) {
   rest = contributors_of(parts.without(at))
   prove every index in first { first.count_of(index) == 1 } by {
     counting_one_part(parts, at, index)
-    counted_at_most_once(contributors_of(parts), index)
   }
 
-  prove every index in rest { rest.count_of(index) == 1 } by {
-    counting_one_part(parts, at, index)
-    counted_at_most_once(contributors_of(parts), index)
-  }
+  prove every index in rest { rest.count_of(index) == 1 } by { counting_one_part(parts, at, index) }
 }
 
 proof fn only_one_part_leads(parts: [Node], at: Int, index: Int) {
   require 0 <= at < parts.size, are_distinct(contributors_of(parts))
   claim contributors_of(parts[..at + 1]).count_of(index) <= 1
-
-  prove parts == parts[..at + 1] + parts[at + 1..]
-  prove contributors_of(parts)
-    == contributors_of(parts[..at + 1]) + contributors_of(parts[at + 1..])
-
-  counted_at_most_once(contributors_of(parts), index)
 }
 
 proof fn joining_arranges(parts: [Node], at: Int, order: [Int], size: Int) {
@@ -151,14 +121,11 @@ proof fn joining_arranges(parts: [Node], at: Int, order: [Int], size: Int) {
   claim arranges(parts, order) and parts[at].contributors().count_of(order[0]) > 0
 
   any_part_can_lead(parts, at)
-  prove order == order[..size] + order[size..]
-  prove is_permutation(order, parts[at].contributors() + contributors_of(parts.without(at)))
   permutation_count_of(order[..size], parts[at].contributors(), order[..size][0])
   prove every other, part in parts { stays_together(part, order) } by {
     if other == at {
       widening(part, order, 0, size)
     } else {
-      prove parts.without(at)[if other < at { other } else { other - 1 }] == part
       widening(part, order, size, order.size)
     }
   }
@@ -174,14 +141,8 @@ proof fn leader_fills_the_start(parts: [Node], at: Int, order: [Int]) {
 
   claim are_adjacent_at(members, order, 0)
 
-  prove stays_together(parts[at], order)
   prove every start in 1..=order.size { not are_adjacent_at(members, order, start) } by {
     on_one_side(contributors_of(parts), order, start, 0)
-    if are_adjacent_at(members, order, start) {
-      end = start + members.size
-      permutation_count_of(order[start..end], members, order[0])
-      prove order[start..] == order[start..end] + order[end..]
-    }
   }
 }
 
@@ -195,11 +156,6 @@ proof fn on_one_side(members: [Int], order: [Int], cut: Int, at: Int) {
   } else {
     order[..cut].count_of(order[at]) == 0
   }
-
-  permutation_count_of(order, members, order[at])
-  counted_at_most_once(members, order[at])
-  prove order == order[..cut] + order[cut..]
-  prove if at < cut { order[..cut][at] == order[at] } else { order[cut..][at - cut] == order[at] }
 }
 
 proof fn cutting_after_the_leader(parts: [Node], at: Int, order: [Int], size: Int) {
@@ -210,34 +166,18 @@ proof fn cutting_after_the_leader(parts: [Node], at: Int, order: [Int], size: In
   require 0 <= size <= order.size, is_permutation(order[..size], parts[at].contributors())
   claim is_order_of(parts[at], order[..size]) and arranges(parts.without(at), order[size..])
 
-  first = parts[at].contributors()
   rest = parts.without(at)
-  prove order == order[..size] + order[size..]
   prove every index in order[size..] + contributors_of(rest) {
     order[size..].count_of(index) == contributors_of(rest).count_of(index)
   } by {
     counting_one_part(parts, at, index)
-    permutation_count_of(order, contributors_of(parts), index)
-    permutation_count_of(order[..size], first, index)
   }
 
   prove is_permutation(order[size..], contributors_of(rest))
-  prove every place, index in order {
-    if place < size {
-      contributors_of(rest).count_of(index) == 0
-    } else {
-      first.count_of(index) == 0
-    }
-  } by {
-    on_one_side(contributors_of(parts), order, size, place)
-    permutation_count_of(order[..size], first, index)
-    permutation_count_of(order[size..], contributors_of(rest), index)
-  }
 
   narrowing(parts[at], order, 0, size)
   prove every other, part in rest { stays_together(part, order[size..]) } by {
     part_lies_within(rest, other, order, size, order.size)
-    narrowing(part, order, size, order.size)
   }
 }
 
@@ -248,12 +188,6 @@ spec fn lie_within(members: [Int], order: [Int], from: Int, to: Int) -> Bool {
 proof fn part_lies_within(parts: [Node], at: Int, order: [Int], from: Int, to: Int) {
   require 0 <= at < parts.size, lie_within(contributors_of(parts), order, from, to)
   claim lie_within(parts[at].contributors(), order, from, to)
-
-  prove every index in order {
-    parts[at].contributors().count_of(index) <= contributors_of(parts).count_of(index)
-  } by {
-    counting_one_part(parts, at, index)
-  }
 }
 
 proof fn narrowing(node: Node, order: [Int], from: Int, to: Int) {
@@ -271,12 +205,10 @@ proof fn narrowing(node: Node, order: [Int], from: Int, to: Int) {
     permutation_count_of(stretch, members, stretch[0])
     permutation_count_of(stretch, members, stretch[members.size - 1])
     prove from <= start and start + members.size <= to
-    prove order[from..to][start - from..start - from + members.size] == stretch
   }
 
   if node is :team(parts) {
     prove every at, part in parts { stays_together(part, order[from..to]) } by {
-      part_lies_within(parts, at, order, from, to)
       narrowing(part, order, from, to)
     }
   }
@@ -285,16 +217,6 @@ proof fn narrowing(node: Node, order: [Int], from: Int, to: Int) {
 pub proof fn widening(node: Node, order: [Int], from: Int, to: Int) {
   require 0 <= from <= to <= order.size, stays_together(node, order[from..to])
   claim stays_together(node, order)
-
-  members = node.contributors()
-  prove every start in 0..=to - from {
-    if are_adjacent_at(members, order[from..to], start) {
-      are_adjacent_at(members, order, from + start)
-    }
-  } by {
-    prove order[from..to][start..start + members.size]
-      == order[from + start..from + start + members.size]
-  }
 
   if node is :team(parts) {
     prove every part in parts { stays_together(part, order) } by { widening(part, order, from, to) }

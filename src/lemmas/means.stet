@@ -55,7 +55,6 @@ proof fn joined_orders_have_everyone(
 
   if starts.last() is some(start) {
     joined_orders_have_everyone(starts[..starts.size - 1], ends, first, rest, all)
-    prove every end in ends { is_permutation(start + end, all) }
   }
 }
 
@@ -67,24 +66,12 @@ pub proof fn any_part_can_lead(parts: [Node], at: Int) {
   )
 
   prove parts == parts[..at] + [parts[at]] + parts[at + 1..]
-  prove contributors_of(parts)
-    == contributors_of(parts[..at]) + parts[at].contributors() + contributors_of(parts[at + 1..])
-  prove parts.without(at) == parts[..at] + parts[at + 1..]
-  prove contributors_of(parts.without(at))
-    == contributors_of(parts[..at]) + contributors_of(parts[at + 1..])
 }
 
 pub proof fn counting_one_part(parts: [Node], at: Int, index: Int) {
   require 0 <= at < parts.size
   claim contributors_of(parts).count_of(index)
     == parts[at].contributors().count_of(index) + contributors_of(parts.without(at)).count_of(index)
-
-  any_part_can_lead(parts, at)
-  permutation_count_of(
-    parts[at].contributors() + contributors_of(parts.without(at)),
-    contributors_of(parts),
-    index,
-  )
 }
 
 proof fn gain_in_two_steps(cache: Cache, contributor: Int, before: Mask, start: [Int], end: [Int]) {
@@ -93,9 +80,7 @@ proof fn gain_in_two_steps(cache: Cache, contributor: Int, before: Mask, start: 
 
   if end.size > 0 {
     earlier = end[..end.size - 1]
-    prove (start + end)[..start.size + end.size - 1] == start + earlier
     gain_in_two_steps(cache, contributor, before, start, earlier)
-    adding_in_two_steps(before, start, end, start + end)
     adding_in_two_steps(before, start, earlier, start + earlier)
   }
 }
@@ -105,11 +90,7 @@ pub proof fn gain_on_joining(cache: Cache, before: Mask, order: [Int], at: Int) 
   claim gain(cache, order[at], before, order)
     == worth(cache, before.plus(order[..at + 1])) - worth(cache, before.plus(order[..at]))
 
-  prove order == order[..at + 1] + order[at + 1..] and order[..at + 1][..at] == order[..at]
-
-  gain_in_two_steps(cache, order[at], before, order[..at + 1], order[at + 1..])
   absentee_gains_nothing(cache, order[at], before, order[..at])
-  absentee_gains_nothing(cache, order[at], before.plus(order[..at + 1]), order[at + 1..])
 }
 
 pub proof fn joined_count(starts: [List<Int>], ends: [List<Int>]) {

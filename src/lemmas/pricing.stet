@@ -16,11 +16,7 @@ pub proof fn shape_has_everyone(roster: Roster) {
 pub proof fn tidying_keeps_everyone(node: Node) {
   claim tidied(node).contributors() == node.contributors() and is_tidy(tidied(node))
 
-  if node is :team(parts) {
-    tidying_keeps_parts(parts)
-    kept = tidied_parts(parts)
-    if kept.size == 1 { prove contributors_of(kept) == kept[0].contributors() }
-  }
+  if node is :team(parts) { tidying_keeps_parts(parts) }
 }
 
 pub proof fn tidying_keeps_parts(parts: [Node]) {
@@ -31,9 +27,6 @@ pub proof fn tidying_keeps_parts(parts: [Node]) {
     tidying_keeps_parts(parts[..parts.size - 1])
     tidying_keeps_everyone(parts[parts.size - 1])
     last_part_comes_last(parts)
-    last = tidied(parts[parts.size - 1])
-    if last is :team(inner) and inner.size > 0 { last_part_comes_last(inner) }
-    if last is not :team([]) { last_part_comes_last(tidied_parts(parts)) }
   }
 }
 
@@ -53,7 +46,6 @@ proof fn tidying_keeps_orders_of_parts(parts: [Node], order: [Int]) {
   if parts.size > 0 {
     tidying_keeps_orders_of_parts(parts[..parts.size - 1], order)
     tidying_keeps_orders(parts[parts.size - 1], order)
-    prove orders.are_adjacent_at([], order, 0)
     prove stays_together(:team([]), order)
   }
 }
@@ -78,10 +70,8 @@ proof fn everyone_costs_two(parts: [Node]) {
 
   if parts.size > 0 {
     last = parts.size - 1
-    last_part_comes_last(parts)
     everyone_costs_two(parts[..last])
     if parts[last] is :team(inner) { everyone_costs_two(inner) }
-    mul_monotonic(1, choices(last), subset_count(parts[last]) - 2)
   }
 }
 
@@ -91,7 +81,6 @@ proof fn more_parts_cost_more(parts: [Node], at: Int) {
 
   last = parts.size - 1
   if parts[last] is :team(inner) { everyone_costs_two(inner) }
-  mul_monotonic(1, choices(last), subset_count(parts[last]) - 2)
   if last > 0 { more_parts_cost_more(parts[..last], min(at, last - 1)) }
 }
 
@@ -119,10 +108,6 @@ proof fn suits_one_more(
   require next_within > 0, next_within % within == 0, next_within % inner == 0
   claim suits(parts, done + 1, next_among, next_within)
 
-  prove every count in 1..=done { next_among % count == 0 } by {
-    dividing_a_multiple(among, next_among / among, count)
-  }
-
   multiple_divides_evenly(parts[done], inner, next_within / inner)
   prove every at in 0..done { divides_evenly(parts[at], next_within) } by {
     multiple_divides_evenly(parts[at], within, next_within / within)
@@ -135,7 +120,6 @@ proof fn product_divides_evenly(parts: [Node], among: Int, within: Int) {
     among * within % count == 0
       and every part in parts { divides_evenly(part, among * within / count) }
   } by {
-    dividing_a_multiple(among, within, count)
     prove every part in parts { divides_evenly(part, among * within / count) } by {
       multiple_divides_evenly(part, within, among / count)
     }
@@ -151,29 +135,11 @@ proof fn multiple_divides_evenly(node: Node, weight: Int, times: Int) {
       weight * times % count == 0
         and every part in parts { divides_evenly(part, weight * times / count) }
     } by {
-      dividing_a_multiple(weight, times, count)
       prove every part in parts { divides_evenly(part, weight * times / count) } by {
         multiple_divides_evenly(part, weight / count, times)
       }
     }
   }
-}
-
-proof fn is_common_multiple(a: Int, b: Int, divisor: Int) {
-  require a > 0, b > 0, divisor > 0, a % divisor == 0, b % divisor == 0
-  claim a / divisor * b > 0 and a / divisor * b % a == 0 and a / divisor * b % b == 0
-
-  dividing_a_multiple(a, b, divisor)
-  dividing_a_multiple(b, a, divisor)
-  divides_exactly(a / divisor * b, b, a / divisor)
-  divides_exactly(a / divisor * b, a, b / divisor)
-}
-
-proof fn dividing_a_multiple(number: Int, times: Int, divisor: Int) {
-  require divisor > 0, number % divisor == 0
-  claim number * times % divisor == 0 and number * times / divisor == number / divisor * times
-
-  divides_exactly(number * times, divisor, number / divisor * times)
 }
 
 pub proof fn divides_exactly(number: Int, divisor: Int, quotient: Int) {

@@ -126,11 +126,6 @@ proof fn mean_gains_add_up(roster: Roster, cache: Cache, found: [i128], denomina
   means.gains_add_up(cache, roster.nobody, orders, found.size)
   same_members_are_equal(roster.nobody.plus(everyone), roster.everyone)
   sums_keep_ratio(found, orders.size, denominator, cache, roster.nobody, orders)
-  cancel(
-    found.sum(),
-    denominator * (worth(cache, roster.everyone) - worth(cache, roster.nobody)),
-    orders.size,
-  )
 }
 
 proof fn sums_keep_ratio(
@@ -163,7 +158,6 @@ proof fn weighing_gives_the_mean(account: Account, node: Node, before: Mask, wei
   if node is :team(parts) {
     weighing_parts(account, parts, parts.size, before, weight)
     if node.contributors().count_of(account.index) == 0 { outsider(account, node, before) }
-    prove contributors_of(parts[..parts.size]) == node.contributors()
   } else if node is :one(index) {
     prove account.over(orders_of(node), before)
       == means.gain(account.cache, account.index, before, [index])
@@ -223,8 +217,6 @@ proof fn placing_follows_counts(
   team_size = ahead + behind + others.size + 1
   if others.first() is some(next) {
     portion_ahead(part, team_size, weight, ahead, behind)
-    prove portion(weight, ahead, behind + 1)
-      == portion(weight, ahead, behind) - portion(weight, ahead + 1, behind)
     after = before.plus(next.contributors())
     placing_follows_counts(account, part, others[1..], ahead, behind + 1, before, weight)
     placing_follows_counts(account, part, others[1..], ahead + 1, behind, after, weight)
@@ -248,7 +240,6 @@ proof fn portion_ahead(part: Node, team_size: Int, weight: Int, ahead: Int, behi
   portion_is_exact(part, team_size, weight, ahead, behind)
   portion_is_exact(part, team_size, weight, ahead + 1, behind)
   cancel(scaled, portion(weight, ahead + 1, behind) * gaps, factorial(gaps - 1))
-  divides_exactly(scaled, gaps, portion(weight, ahead + 1, behind))
 }
 
 proof fn portion_is_exact(part: Node, team_size: Int, weight: Int, ahead: Int, behind: Int) {
@@ -279,7 +270,6 @@ proof fn difference_divides_evenly(node: Node, a: Int, b: Int) {
     prove every count in 1..=parts.size {
       (a - b) % count == 0 and every part in parts { divides_evenly(part, (a - b) / count) }
     } by {
-      divides_exactly(a - b, count, a / count - b / count)
       prove every part in parts { divides_evenly(part, (a - b) / count) } by {
         difference_divides_evenly(part, a / count, b / count)
       }
@@ -341,8 +331,6 @@ proof fn counting_led_orders(account: Account, parts: [Node], home: Int, before:
       counting_gives_the_sum(account, rest, home_in_rest, after)
 
       more = account.counted(parts[home], others.without(at_in_others), 0, 0, after)
-      prove account.led(parts[home], others, 0, 0, before, at_in_others + 1)
-        == account.led(parts[home], others, 0, 0, before, at_in_others) + more
       prove account.over(led_by(parts, count), before)
         == account.over(led_by(parts, at), before) + inner_orders(others) * more
     }
@@ -416,14 +404,10 @@ proof fn led_splits(
 
   if count > 0 {
     led_splits(account, part, others, ahead, behind, before, count - 1)
-    prove others.without(count)[1..] == rest.without(count - 1)
-      and others.without(count)[0] == others[0]
     first = others[0].contributors()
     leader = others[count].contributors()
     adding_in_two_steps(before, first, leader, first + leader)
     adding_in_two_steps(before, leader, first, first + leader)
-  } else {
-    prove others.without(0) == rest
   }
 }
 
@@ -452,12 +436,7 @@ proof fn inner_orders_without(parts: [Node], at: Int) {
   require 0 <= at < parts.size
   claim inner_orders(parts) == orders_of(parts[at]).size * inner_orders(parts.without(at))
 
-  if at > 0 {
-    inner_orders_without(parts[1..], at - 1)
-    prove parts.without(at)[1..] == parts[1..].without(at - 1)
-  } else {
-    prove parts.without(0) == parts[1..]
-  }
+  if at > 0 { inner_orders_without(parts[1..], at - 1) }
 }
 
 proof fn outsider(account: Account, node: Node, before: Mask) {
@@ -501,8 +480,6 @@ proof fn outsider_counts_nothing(
 
 proof fn adding_one(set: Mask, index: Int) {
   claim set.plus([index]) == set or set.plus([index]).is_joined(set, index)
-
-  if not (0 <= index < 64 * set.words.size) { same_members_are_equal(set.plus([index]), set) }
 }
 
 proof fn cancel(a: Int, b: Int, factor: Int) {
