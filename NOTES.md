@@ -1,11 +1,11 @@
 # Notes
 
 ## Open questions
-- What should a sampled run do if a failed exact run has left it too little budget for its first pair? It has no orders to report, and rule 5 forbids scoring more. For now it fails with `BudgetTooSmall` before any score, and keeps the order that it drew. `needed` is the scores so far, plus those that the pair lacks.
+- Must whole shares add up? The ticket sends each share to its nearest whole number, but that can break rule 1, which it doesn't name: 100 cents split evenly among three would bill 33 + 33 + 33. For now rule 1 is kept, and they get 34, 33 and 33. Shares leave their nearest numbers only in a report where those would break rule 1. Who moves is under "The rest".
 
 ## Rules that must always hold
 They cover every method, and any mix of methods on one sampler.
-1. The shares add up to exactly the full score minus the empty score, wherever the run stopped. A team's share is exactly the sum of its members'.
+1. The shares add up to exactly the full score minus the empty score, wherever the run stopped. A team's share is exactly the sum of its members'. Both go for whole shares too.
 2. A contributor that never changes the score gets exactly zero.
 3. Every order has each contributor once, and teammates are next to each other at every level.
 4. No subset is scored twice, in all of a sampler's runs together.
@@ -14,6 +14,8 @@ They cover every method, and any mix of methods on one sampler.
 7. A run never says that the leaders are separated before its minimum of pairs, whether that was given or left out.
 8. A report that says `exact` gives everyone precisely their mean gain over all the orders that rule 3 allows, with no rounding.
 9. An exact run is either refused before any score, or never stopped by its budget. Once it finishes, the subsets scored number exactly the roster's price.
+10. Each contributor's and each team's whole share is less than one away from its exact fraction.
+11. The same report always gives the same whole shares.
 
 ## Other rules
 The owner has settled these:
@@ -22,6 +24,7 @@ The owner has settled these:
 - The budget counts both subsets scored and pairs of orders. Scores alone wouldn't do, since a small roster soon has every subset cached, and would never spend them.
 - An order doesn't count if the budget ends during its reverse. The two count together, since the standard error is measured over pairs.
 - The defaults of `min_pairs` and `max_scores` are those in README.md, with the limits that it gives: rarer gains can still fool a run, and memory still grows with the roster.
+- A sampled run that can't afford its first pair after a failed exact run fails with `BudgetTooSmall` before any score, and keeps its order. Its `needed` is the scores so far, plus those that the pair lacks.
 
 The rest:
 - Names are compared byte for byte, and a team can't have a contributor's name.
@@ -35,3 +38,5 @@ The rest:
 - An exact report's `orders` is 1 for a lone contributor or nobody. For a roster or team of k parts, it's the least common multiple of 1 to k, times the least common multiple of what its parts would have. Empty teams aren't counted as parts.
 - A roster's fractions are too large for exact shares just when an Int can't hold that number.
 - `auto` chooses by the roster and `max_scores` alone, whatever is cached. If it samples with `max_scores` `none`, it has no limit.
+- A whole share is the whole number nearest its fraction, with a tie going away from zero, unless a report's nearest numbers would break rule 1. Then, of the answers that keep rules 1 and 10, it gets the one that moves the fewest contributors off their nearest numbers, then the fewest teams, then leaves the contributors closest to their fractions in total, and then moves those listed first.
+- Whole shares are asked for with the roster that the report came from, since a report doesn't say who is in each team. A roster whose names or teams' sums don't fit the report panics, and so does a report that was built or edited so that it doesn't add up. Another roster that happens to fit can't be told from the right one.
