@@ -9,6 +9,7 @@
 
 pub module
 
+import big { Integer }
 import ./src/beginnings
 import ./src/cache { Cache }
 import ./src/gains
@@ -21,12 +22,15 @@ import ./src/share as shares
 import ./src/subset as subsets
 import ./src/tally { Tally }
 import ./src/weights
+import ./src/whole
 
 pub type Member = rosters.Member
 pub type Roster = rosters.Roster
 pub type Team = rosters.Team
 pub type Subset = subsets.Subset
 pub type Share = shares.Share
+pub type WholeShare = whole.WholeShare
+pub type WholeShares = whole.WholeShares
 pub type DuplicateName = rosters.DuplicateName
 pub type BadRandomNumber = orders.BadRandomNumber
 
@@ -156,6 +160,34 @@ pub fn Report.ranked(self) -> List<Share> {
   claim every at in 1..result.size { result[at - 1].total >= result[at].total }
 
   @shares.sorted_by(share => -share.total)
+}
+
+// Returns the shares as whole numbers, which still add up, in all and in each team. Each is the one
+// nearest its fraction, with a tie going away from zero, unless those wouldn't add up. Then as few
+// contributors as possible are rounded the other way.
+//
+// `roster` has to be the one that gave this report, which doesn't itself say who is in each team.
+pub fn Report.whole_shares(self, roster: Roster) -> WholeShares {
+  if not @fits(roster) { panic("the report isn't one that this roster gave") }
+
+  whole.from_shares(roster, @shares, @orders)
+}
+
+// Says whether the report has the roster's names, and adds up, in all and in each of its teams.
+fn Report.fits(self, roster: Roster) -> Bool {
+  totals = @shares.map(share => share.total)
+
+  // A sum over just some of the contributors may not fit in an i128.
+  var sum = Integer.from_int(0)
+  for total in totals { sum = sum.add(Integer.from_i128(total)) }
+
+  @shares.map(share => share.name) == roster.names
+    and @teams.map(team => team.name) == roster.teams.map(team => team.name)
+    and @orders > 0
+    and @shares.all(share => share.orders == @orders)
+    and @teams.all(team => team.orders == @orders)
+    and sum.to_i128() == @orders * (i128(@full_score) - @empty_score)
+    and @teams.map(team => team.total) == weights.team_totals(roster, totals)
 }
 
 // `max_scores` has to be `needed`, to cover the first order and its reverse, or an exact run's

@@ -41,6 +41,11 @@ pub fn vote(subset: Subset, votes: [Int], quota: Int, prize: Int) -> Int {
   if subset.indexes().sum(index => votes[index]) >= quota { prize } else { 0 }
 }
 
+// The largest need among a subset's members, or 0 for nobody.
+pub fn runway(subset: Subset, needs: [Int]) -> Int {
+  subset.indexes().map(index => needs[index]).max() else 0
+}
+
 // One more than the highest member's index, or 0 for nobody.
 pub fn highest_member(subset: Subset) -> Int {
   subset.indexes().last().map(index => index + 1) else 0

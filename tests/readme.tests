@@ -1,6 +1,7 @@
 // The shop in README.md.
 
 import credit { BudgetTooSmall, Options, Roster, Subset }
+import random
 import ./games { exactly, seeded, unseeded }
 
 fn output(running: Subset) -> Int {
@@ -32,4 +33,37 @@ test "the shop's exact shares take 16 scores" {
 
   too_few = Options { ..exactly, max_scores: 15 }
   expect unseeded(roster, too_few, _ => panic("scored")) fails BudgetTooSmall { needed: 16 }
+}
+
+test "the shop's whole shares are its exact ones" {
+  roster = Roster.flat(["laser", "saw", "press", "radio"])
+  whole = unseeded(roster, exactly, output).whole_shares(roster)
+
+  expect whole.shares.map(share => "{share}") == ["laser: 35", "saw: 10", "press: 55", "radio: 0"]
+  expect whole.teams.is_empty()
+  expect whole.share("saw")?.amount == 10 and whole.share("drill") is none
+}
+
+test "a sampled report gives the same whole shares each time, with no score or random number" {
+  roster = Roster.flat(["laser", "saw", "press", "radio"])
+  var rng = random.new(1), scored = 0, drawn = 0
+  report = credit.estimate(
+    roster,
+    subset => {
+      scored += 1
+      output(subset)
+    },
+    n => {
+      drawn += 1
+      rng.below(n)
+    },
+    Options { max_scores: 500, max_pairs: 11 },
+  )
+
+  calls = (scored, drawn)
+  whole = report.whole_shares(roster)
+  expect whole.shares.map(share => share.amount) == [33, 12, 55, 0]
+  expect report.whole_shares(roster) == whole and (scored, drawn) == calls
+  expect report.orders == 22 and report.shares.map(share => share.total) == [720, 260, 1_220, 0]
+  expect "{report.shares[0]}" == "laser: 32.73 ± 7.32"
 }

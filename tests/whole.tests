@@ -1,0 +1,119 @@
+// Examples of whole shares.
+
+import credit { Report, Roster, Subset, WholeShare, WholeShares }
+import runtime
+import sim
+import tasks
+import ./games { exactly, numbered, runway, unseeded }
+
+fn exact_whole(roster: Roster, score: fn(Subset) -> Int) -> WholeShares {
+  unseeded(roster, exactly, score).whole_shares(roster)
+}
+
+fn amounts(whole: WholeShares) -> List<i128> { whole.shares.map(share => share.amount) }
+
+fn has_fractions(report: Report, numerators: [Int], denominator: Int) -> Bool {
+  report.shares.map(share => share.total * denominator)
+    == numerators.map(numerator => i128(numerator) * report.orders)
+}
+
+fn first_alone(subset: Subset, alone: Int, otherwise: Int) -> Int {
+  if subset.indexes() == [0] { alone } else { otherwise }
+}
+
+test "a runway's shares go to their nearest whole numbers" {
+  roster = Roster.flat(["a", "b", "c", "d"])
+  report = unseeded(roster, exactly, subset => runway(subset, [1_001, 2_001, 3_002, 5_000]))
+  expect has_fractions(report, [3_003, 7_003, 13_009, 36_985], 12)
+  expect amounts(report.whole_shares(roster)) == [250, 584, 1_084, 3_082]
+}
+
+test "nested teams get whole shares too" {
+  roster = Roster.new([
+    :team("north", [:one("a"), :team("inner", [:one("b"), :one("c")])]),
+    :team("south", [:one("d"), :one("e")]),
+    :one("f"),
+  ])
+
+  report = unseeded(roster, exactly, subset => runway(subset, [20, 90, 70, 80, 40, 60]))
+  expect has_fractions(report, [20, 155, 65, 140, 40, 120], 6)
+
+  whole = report.whole_shares(roster)
+  expect amounts(whole) == [3, 26, 11, 23, 7, 20]
+  expect whole.teams.map(team => "{team}") == ["north: 40", "inner: 37", "south: 30"]
+  expect whole.share("inner") == WholeShare { name: "inner", amount: 37 }
+}
+
+test "a tie goes away from zero" {
+  report = unseeded(numbered(2), exactly, subset => first_alone(subset, 105, 100))
+  expect has_fractions(report, [5, -5], 2)
+  expect amounts(report.whole_shares(numbered(2))) == [3, -3]
+}
+
+test "a large share keeps its last digits, and a small one is zero" {
+  expect amounts(exact_whole(numbered(3), subset => first_alone(subset, Int.max_value(), 0)))
+    == [3_074_457_345_618_258_602, -1_537_228_672_809_129_301, -1_537_228_672_809_129_301]
+  expect amounts(exact_whole(numbered(3), subset => first_alone(subset, 1, 0))) == [0, 0, 0]
+}
+
+test "a whole share can be the whole span of Int" {
+  (most, least) = (Int.max_value(), Int.min_value())
+  span: i128 = 18_446_744_073_709_551_615
+  expect amounts(exact_whole(numbered(1), subset => first_alone(subset, most, least))) == [span]
+  expect amounts(exact_whole(numbered(1), subset => first_alone(subset, least, most))) == [-span]
+}
+
+test "an empty roster has no whole shares, and an empty team gets zero" {
+  expect exact_whole(numbered(0), _ => 7) == WholeShares { shares: [], teams: [] }
+  expect exact_whole(Roster.new([:team("idle", [])]), _ => 7)
+    == WholeShares { shares: [], teams: [WholeShare { name: "idle", amount: 0 }] }
+}
+
+test "no cent is lost or made up where the nearest numbers don't add up" {
+  expect amounts(exact_whole(numbered(3), subset => runway(subset, [100; 3]))) == [34, 33, 33]
+  expect amounts(exact_whole(numbered(3), subset => runway(subset, [200; 3]))) == [66, 67, 67]
+  expect amounts(exact_whole(numbered(2), subset => runway(subset, [1, 1]))) == [0, 1]
+}
+
+test "a team's bill is the sum of its members', even if the nearest numbers have the right total" {
+  roster = Roster.new([
+    :team("east", [:one("a"), :one("b"), :one("c")]),
+    :team("west", [:one("d"), :one("e"), :one("f")]),
+  ])
+
+  whole = exact_whole(roster, subset => {
+    runway(subset, [100, 100, 100, 0, 0, 0]) + runway(subset, [0, 0, 0, 200, 200, 200])
+  })
+
+  expect amounts(whole) == [34, 33, 33, 66, 67, 67]
+  expect whole.teams.map(team => "{team}") == ["east: 100", "west: 200"]
+}
+
+fn is_refused(report: Report, roster: Roster) -> Bool {
+  sim.allow_panics(1)
+  _ = tasks.isolated(() => report.whole_shares(roster)) catch _ {
+    return runtime.last_stop() is some(stop) and stop.message.contains("this roster gave")
+  }
+
+  false
+}
+
+test "a roster that doesn't fit the report panics" {
+  roster = Roster.new([:team("t", [:one("a")]), :one("b")])
+  report = unseeded(roster, exactly, subset => runway(subset, [10, 30]))
+  other = each(
+    Roster.flat(["a", "b"]),
+    Roster.new([:team("t", [:one("a")])]),
+    Roster.new([:team("t", [:one("b")]), :one("a")]),
+    Roster.new([:team("u", [:one("a")]), :one("b")]),
+    Roster.new([:team("t", [:one("a"), :one("b")])]),
+  )
+
+  expect is_refused(report, other)
+}
+
+test "a report that was edited so that it doesn't add up panics" {
+  report = unseeded(numbered(2), exactly, subset => runway(subset, [10, 30]))
+  edited = each(Report { ..report, full_score: 31 }, Report { ..report, orders: 0 })
+  expect is_refused(edited, numbered(2))
+}
