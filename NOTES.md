@@ -38,5 +38,5 @@ The rest:
 - An exact report's `orders` is 1 for a lone contributor or nobody. For a roster or team of k parts, it's the least common multiple of 1 to k, times the least common multiple of what its parts would have. Empty teams aren't counted as parts.
 - A roster's fractions are too large for exact shares just when an Int can't hold that number.
 - `auto` chooses by the roster and `max_scores` alone, whatever is cached. If it samples with `max_scores` `none`, it has no limit.
-- A whole share is the whole number nearest its fraction, with a tie going away from zero, unless a report's nearest numbers would break rule 1. Then, of the answers that keep rules 1 and 10, it gets the one that moves the fewest contributors off their nearest numbers, then the fewest teams, then leaves the contributors closest to their fractions in total, and then moves those listed first.
+- A whole share is the whole number nearest its fraction, with a tie going away from zero, unless a report's nearest numbers would break rule 1. Then, of the answers that keep rules 1 and 10, it gets the one that moves the fewest contributors off their nearest numbers, then the fewest teams, then leaves the contributors closest to their fractions in total, and then moves those listed first. Teams with the same members count once there, and a team of one contributor doesn't count.
 - Whole shares are asked for with the roster that the report came from, since a report doesn't say who is in each team. A roster whose names or teams' sums don't fit the report panics, and so does a report that was built or edited so that it doesn't add up. Another roster that happens to fit can't be told from the right one.

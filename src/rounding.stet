@@ -4,6 +4,7 @@
 // It's the largest remainder method, down the tree of teams: each part of a team starts from its
 // floor, and the units that are left go to the parts that it's best to round up.
 
+import ./pricing
 import ./roster { Node, Roster }
 
 // Contributor i's share is `totals[i] / orders`.
@@ -37,9 +38,11 @@ pub fn nearest(total: i128, orders: Int) -> i128 {
 pub fn Fractions.apportion(self, roster: Roster) -> List<i128> {
   require @totals.size == roster.size()
 
-  whole = @measure(roster.root)
+  // Teams that only wrap one part could otherwise sway the choice, or nest deeper than this can go.
+  tree = pricing.tree_of(roster)
+  whole = @measure(tree)
   var amounts = List<i128>()
-  hand_out(roster.root, whole, whole.floor, edit amounts)
+  hand_out(tree, whole, whole.floor, edit amounts)
   amounts
 }
 

@@ -37,6 +37,10 @@ test "no contributor moves if a team can instead" {
   expect rounded([:team([:one, :one]), :one, :one], [30, 30, 55, 85], 100) == [0, 0, 1, 1]
 }
 
+test "a team that only wraps one part changes nothing" {
+  expect rounded([:team([:one, :team([])]), :one, :one], [100, 100, 100], 3) == [34, 33, 33]
+}
+
 test "totals may add up to more than an i128 holds along the way" {
   large = i128.max_value()
   amounts = rounded(List.filled(4, Shape.one), [large, large, -large, -large], 1 << 62)

@@ -3,7 +3,7 @@
 import credit { Options, Report, Roster, Share, Stop }
 import random
 import ../src/helpers { Shape, roster_of }
-import ./games { arbitrary_score, campaigns, exactly, noisy_ladder, seeded }
+import ./games { arbitrary_score, exactly, noisy_ladder, seeded }
 import ./listing { small_roster }
 
 // How far `amount` is from the share, times its `orders`.
@@ -21,8 +21,12 @@ fn nearest(share: Share) -> i128 {
 
 fn indexes(report: Report) -> List<Int> { List.filled_by(report.shares.size, at => at) }
 
+fn members(team: Share, report: Report) -> List<Int> {
+  indexes(report).filter(at => report.shares[at].name.starts_with(team.name))
+}
+
 fn sum_in(team: Share, report: Report, amounts: [i128]) -> i128 {
-  indexes(report).filter(at => report.shares[at].name.starts_with(team.name)).sum(at => amounts[at])
+  members(team, report).sum(at => amounts[at])
 }
 
 fn keeps_the_rules(report: Report, amounts: [i128]) -> Bool {
@@ -41,9 +45,12 @@ fn best_of_every_rounding(report: Report) -> List<i128> {
   allowed = roundings.filter(amounts => keeps_the_rules(report, amounts))
   allowed.sorted_by(amounts => {
     moved = indexes(report).filter(at => amounts[at] != nearest(report.shares[at]))
-    moved_teams = report.teams.count(team => sum_in(team, report, amounts) != nearest(team))
+    moved_teams = report.teams
+      .filter(team => sum_in(team, report, amounts) != nearest(team))
+      .map(team => members(team, report))
+      .filter(team => team.size > 1)
     distance = indexes(report).sum(at => miss(report.shares[at], amounts[at]))
-    (moved.size, moved_teams, distance, moved)
+    (moved.size, Set.of(moved_teams).size, distance, moved)
   })[0]
 }
 
