@@ -17,6 +17,7 @@ import ./src/leaders
 import ./src/orders
 import ./src/pricing
 import ./src/roster as rosters
+import ./src/rounding { Fractions }
 import ./src/scoring
 import ./src/share as shares
 import ./src/subset as subsets
@@ -170,7 +171,15 @@ pub fn Report.ranked(self) -> List<Share> {
 pub fn Report.whole_shares(self, roster: Roster) -> WholeShares {
   if not @fits(roster) { panic("the report isn't one that this roster gave") }
 
-  whole.from_shares(roster, @shares, @orders)
+  totals = @shares.map(share => share.total)
+  nearest = totals.map(total => rounding.nearest(total, @orders))
+  nearest_for_teams = @teams.map(team => rounding.nearest(team.total, @orders))
+  if nearest.sum() == i128(@full_score) - @empty_score
+      and weights.team_totals(roster, nearest) == nearest_for_teams {
+    return whole.from_amounts(roster, nearest)
+  }
+
+  whole.from_amounts(roster, Fractions { totals, orders: @orders }.apportion(roster))
 }
 
 // Says whether the report has the roster's names, and adds up, in all and in each of its teams.

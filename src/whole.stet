@@ -1,8 +1,6 @@
 // A report's shares as whole numbers.
 
 import ./roster { Roster }
-import ./rounding { Fractions }
-import ./share { Share }
 import ./weights
 
 // An amount has 128 bits, since a gain can be as large as the whole span of Int.
@@ -21,9 +19,8 @@ pub fn WholeShares.share(self, name: Str) -> WholeShare? {
     else @teams.first_where(team => team.name == name)
 }
 
-// Rounds the contributors' shares, and gives each team the sum of its members'.
-pub fn from_shares(roster: Roster, shares: [Share], orders: Int) -> WholeShares {
-  amounts = Fractions { totals: shares.map(share => share.total), orders }.apportion(roster)
+// Names the contributors' amounts, and gives each team the sum of its members'.
+pub fn from_amounts(roster: Roster, amounts: [i128]) -> WholeShares {
   sums = weights.team_totals(roster, amounts)
   WholeShares {
     shares: List.filled_by(roster.size(), at => {
