@@ -4,8 +4,10 @@
 // It's the largest remainder method, down the tree of teams: each part of a team starts from its
 // floor, and the units that are left go to the parts that it's best to round up.
 
+part lemmas/rounding
+
 import ./pricing
-import ./roster { Node, Roster }
+import ./roster { Node, Roster, contributors_of }
 
 // Contributor i's share is `totals[i] / orders`.
 pub data Fractions { totals: List<i128>, orders: Int } where orders > 0
@@ -27,9 +29,31 @@ data Cost {
 
 Cost is Ordered
 
-// A tie goes away from zero.
+// Says whether `amount` is less than one away from `total / orders`.
+pub spec fn is_within_one(amount: Int, total: Int, orders: Int) -> Bool {
+  -orders < amount * orders - total < orders
+}
+
+// Says whether the amounts of the contributors `from..to` add up to less than one away from their
+// fractions' sum.
+pub spec fn Fractions.is_close(self, amounts: [i128], from: Int, to: Int) -> Bool {
+  0 <= from <= to <= min(amounts.size, @totals.size)
+    and is_within_one(amounts[from..to].sum(), @totals[from..to].sum(), @orders)
+}
+
+// The whole number that's nearest to `total / orders`. A tie goes away from zero.
+pub spec fn nearest_to(total: Int, orders: Int) -> Int {
+  if orders <= 0 { return 0 }
+  if total >= 0 {
+    (2 * total + orders) / (2 * orders)
+  } else {
+    -((-2 * total + orders) / (2 * orders))
+  }
+}
+
 pub fn nearest(total: i128, orders: Int) -> i128 {
   require orders > 0
+  claim result == nearest_to(total, orders)
 
   total.div_round(orders, :half_up) else never
 }
@@ -37,23 +61,38 @@ pub fn nearest(total: i128, orders: Int) -> i128 {
 // Returns each contributor's whole number.
 pub fn Fractions.apportion(self, roster: Roster) -> List<i128> {
   require @totals.size == roster.size()
+  claim result.size == roster.size() and is_within_one(result.sum(), @totals.sum(), @orders)
+  claim every index, amount in result { is_within_one(amount, @totals[index], @orders) }
+  claim every team in roster.teams { @is_close(result, team.from, team.to) } by {
+    tidying_keeps_branches(roster.root, team.from, team.to)
+  }
 
   // Teams that only wrap one part could otherwise sway the choice, or nest deeper than this can go.
   tree = pricing.tree_of(roster)
+  proof pricing.shape_has_everyone(roster)
+  proof range_has_its_total(self, 0, @totals.size)
   whole = @measure(tree)
   var amounts = List<i128>()
-  hand_out(tree, whole, whole.floor, edit amounts)
+  @hand_out(tree, whole, whole.floor, edit amounts)
   amounts
 }
 
 fn Fractions.measure(self, node: Node) -> Portion {
+  claim @measures(node, result)
+
   match node {
     :one(index) => @portion_of(index)
-    :team(parts) => @combine(parts.map(part => @measure(part)))
+    :team(parts) => {
+      portions = parts.map(part => @measure(part))
+      proof parts_add_up(self, parts, portions)
+      @combine(portions)
+    }
   }
 }
 
 fn Fractions.portion_of(self, contributor: Size) -> Portion {
+  claim contributor < @totals.size and @stands_for(result, @totals[contributor])
+
   floor = @totals[contributor].floor_div(@orders)
   remainder = Int(@totals[contributor].floor_mod(@orders))
   moves = @moves_if_raised(floor, remainder)
@@ -67,6 +106,10 @@ fn Fractions.portion_of(self, contributor: Size) -> Portion {
 }
 
 fn Fractions.combine(self, take parts: List<Portion>) -> Portion {
+  proved require every part in parts { part.remainder >= 0 }
+  claim result.parts == old parts
+  claim @stands_for(result, floors(old parts) * @orders + remainders_of(old parts))
+
   remainders = parts.sum(part => i128(part.remainder))
   spare = Int(remainders / @orders)
   floor = parts.sum(part => part.floor) + spare
@@ -87,6 +130,9 @@ fn Fractions.moves_if_raised(self, floor: i128, remainder: Int) -> Int {
 
 // Returns the positions of the parts that can be rounded up, best first.
 fn in_line(parts: [Portion]) -> List<Int> {
+  claim result.all_distinct(at => at) and result.size == parts.count(part => part.remainder > 0)
+  claim every at in result { 0 <= at < parts.size and parts[at].remainder > 0 }
+
   List
     .filled_by(parts.size, at => at)
     .filter(at => parts[at].remainder > 0)
@@ -94,16 +140,51 @@ fn in_line(parts: [Portion]) -> List<Int> {
 }
 
 // Divides `amount` among the node's contributors, and adds theirs to `amounts`.
-fn hand_out(node: Node, portion: Portion, amount: i128, edit amounts: List<i128>) {
+fn Fractions.hand_out(self, node: Node, portion: Portion, amount: i128, edit amounts: List<i128>) {
+  proved require @measures(node, portion), portion.allows(amount)
+  proved require starts_at(node.contributors(), amounts.size)
+  claim (old amounts).is_prefix_of(amounts)
+  claim amounts.size == old amounts.size + node.contributors().size
+  claim amounts.sum() == (old amounts).sum() + amount
+  claim @is_each_close(amounts, old amounts.size)
+  claim @are_branches_close(node, amounts)
+
   :team(parts) = node else return amounts.push(amount)
-  for at, given in split(amount, portion.parts) {
-    hand_out(parts[at], portion.parts[at], given, edit amounts)
+  proof enough_parts_can_round_up(self, parts, portion, amount)
+  given = split(amount, portion.parts)
+  for at, part in parts {
+    invariant (old amounts).is_prefix_of(amounts)
+    invariant amounts.size == old amounts.size + contributors_of(parts[..at]).size
+    invariant amounts.sum() == (old amounts).sum() + given[..at].sum()
+    invariant @is_each_close(amounts, old amounts.size)
+    invariant every done in 0..at { @are_branches_close(parts[done], amounts) }
+
+    spec before = amounts
+    proof part_starts_next(parts, at, old amounts.size)
+    @hand_out(part, portion.parts[at], given[at], edit amounts)
+    prove every done in 0..at { @are_branches_close(parts[done], amounts) } by {
+      branches_stay_close(self, parts[done], before, amounts)
+    }
   }
+
+  proof team_is_close(self, node, portion, old amounts, amounts)
 }
 
 fn split(amount: i128, parts: [Portion]) -> List<i128> {
+  proved require 0 <= amount - floors(parts) <= parts.count(part => part.remainder > 0)
+  claim result.size == parts.size and result.sum() == amount
+  claim every at, part in parts { part.allows(result[at]) }
+
   var amounts = parts.map(part => part.floor)
   spare = Int(amount - amounts.sum())
-  for at in in_line(parts)[..spare] { amounts[at] += 1 }
+  line = in_line(parts)
+  for turn in 0..spare {
+    invariant amounts.size == parts.size and amounts.sum() == floors(parts) + turn
+    invariant every at, part in parts { part.allows(amounts[at]) }
+    invariant every later in turn..line.size { amounts[line[later]] == parts[line[later]].floor }
+
+    amounts[line[turn]] += 1
+  }
+
   amounts
 }
