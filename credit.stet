@@ -163,32 +163,91 @@ pub fn Report.ranked(self) -> List<Share> {
   @shares.sorted_by(share => -share.total)
 }
 
+// Says whether the shares' nearest whole numbers add up, in all and in each of the roster's teams.
+pub spec fn Report.adds_up_when_rounded(self, roster: Roster) -> Bool {
+  @sums_teams(roster)
+    and @sum_of_nearest(@shares) == @full_score - @empty_score
+    and every at, team in roster.teams {
+      @sum_of_nearest(@shares[team.from..team.to]) == rounding.nearest_to(@teams[at].total, @orders)
+    }
+}
+
+spec fn Report.sum_of_nearest(self, members: [Share]) -> Int {
+  members.sum(share => rounding.nearest_to(share.total, @orders))
+}
+
 // Returns the shares as whole numbers, which still add up, in all and in each team. Each is the one
 // nearest its fraction, with a tie going away from zero, unless those wouldn't add up. Then as few
 // contributors as possible are rounded the other way.
 //
 // `roster` has to be the one that gave this report, which doesn't itself say who is in each team.
-pub fn Report.whole_shares(self, roster: Roster) -> WholeShares {
-  if not @fits(roster) { panic("the report isn't one that this roster gave") }
-
-  totals = @shares.map(share => share.total)
-  nearest = totals.map(total => rounding.nearest(total, @orders))
-  nearest_for_teams = @teams.map(team => rounding.nearest(team.total, @orders))
-  if nearest.sum() == i128(@full_score) - @empty_score
-      and weights.team_totals(roster, nearest) == nearest_for_teams {
-    return whole.from_amounts(roster, nearest)
+pub fn Report.whole_shares(self, roster: Roster) -> WholeShares uses nothing {
+  claim result.shares.size == @shares.size and result.teams.size == @teams.size
+  claim result.shares.sum(share => share.amount) == @full_score - @empty_score
+  claim result.sums_teams(roster)
+  claim every at, share in @shares {
+    rounding.is_within_one(result.shares[at].amount, share.total, share.orders)
   }
 
-  whole.from_amounts(roster, Fractions { totals, orders: @orders }.apportion(roster))
+  claim every at, team in @teams {
+    rounding.is_within_one(result.teams[at].amount, team.total, team.orders)
+  }
+
+  claim if @adds_up_when_rounded(roster) {
+    every at, share in @shares {
+      result.shares[at].amount == rounding.nearest_to(share.total, @orders)
+    }
+  }
+
+  claim if @adds_up_when_rounded(roster) {
+    every at, team in @teams {
+      result.teams[at].amount == rounding.nearest_to(team.total, @orders)
+    }
+  }
+
+  // Nobody is billed who owes nothing, or paid who isn't owed.
+  claim every at, share in result.shares {
+    (if share.amount > 0 { @shares[at].total > 0 })
+      and if share.amount < 0 { @shares[at].total < 0 }
+  }
+
+  if not @fits(roster) { panic("the report isn't one that this roster gave") }
+
+  if @nearest_amounts(roster) is some(amounts) { return whole.from_amounts(roster, amounts) }
+
+  fractions = Fractions { totals: @shares.map(share => share.total), orders: @orders }
+  whole.from_amounts(roster, fractions.apportion(roster))
+}
+
+// Returns the contributors' nearest whole numbers, or none if they and the teams' don't add up.
+fn Report.nearest_amounts(self, roster: Roster) -> List<i128>? {
+  proved require @orders > 0, @sums_teams(roster)
+  claim (result is not none) == @adds_up_when_rounded(roster)
+
+  amounts = @shares.map(share => rounding.nearest(share.total, @orders))
+  prove amounts.sum() == @sum_of_nearest(@shares)
+  if amounts.sum() != i128(@full_score) - @empty_score { return none }
+
+  sums = weights.team_totals(roster, amounts)
+  prove every at, team in roster.teams { sums[at] == @sum_of_nearest(@shares[team.from..team.to]) }
+  if sums != @teams.map(team => rounding.nearest(team.total, @orders)) { return none }
+  amounts
 }
 
 // Says whether the report has the roster's names, and adds up, in all and in each of its teams.
 fn Report.fits(self, roster: Roster) -> Bool {
-  totals = @shares.map(share => share.total)
+  claim result
+    == (@adds_up()
+      and @sums_teams(roster)
+      and every at, share in @shares { share.name == roster.names[at] })
 
   // A sum over just some of the contributors may not fit in an i128.
   var sum = Integer.from_int(0)
-  for total in totals { sum = sum.add(Integer.from_i128(total)) }
+  for done, share in @shares {
+    invariant sum.value() == @shares[..done].sum(earlier => earlier.total)
+
+    sum = sum.add(Integer.from_i128(share.total))
+  }
 
   @shares.map(share => share.name) == roster.names
     and @teams.map(team => team.name) == roster.teams.map(team => team.name)
@@ -196,7 +255,8 @@ fn Report.fits(self, roster: Roster) -> Bool {
     and @shares.all(share => share.orders == @orders)
     and @teams.all(team => team.orders == @orders)
     and sum.to_i128() == @orders * (i128(@full_score) - @empty_score)
-    and @teams.map(team => team.total) == weights.team_totals(roster, totals)
+    and @teams.map(team => team.total)
+      == weights.team_totals(roster, @shares.map(share => share.total))
 }
 
 // `max_scores` has to be `needed`, to cover the first order and its reverse, or an exact run's
