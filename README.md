@@ -1,6 +1,6 @@
 # credit
 
-A Stet package that estimates each contributor's share of a joint result. It adds the contributors in random orders and their reverses, and averages what each one adds on joining, which estimates its Shapley value. It stops when the leaders are clearly separated or the budget is spent. If the budget can pay for them, it can give [exact shares](#exact-shares) instead.
+A Stet package that estimates each contributor's share of a joint result. It adds the contributors in random orders and their reverses, and averages what each one adds on joining, which estimates its Shapley value. It stops when the leaders are clearly separated or the budget is spent. If the budget can pay for them, it can give [exact shares](#exact-shares) instead. Either kind can be turned into [whole numbers](#whole-shares) that still add up.
 
 Add it to your program with `stet add PATH/TO/credit local/credit`.
 
@@ -97,6 +97,40 @@ A refusal comes before any score, and leaves a sampler unchanged. You get the fi
 
 A `Sampler` can mix methods, with one cache and one budget of scores. An exact run pays only for the subsets that are missing, and its report is the same whatever ran before. If your score fails, the failure comes back, under `:auto` too, and the scores so far are kept. A later sampled run carries on from the sampled orders alone. If it has none yet, and a failed exact run has left too little of `max_scores` for its first pair, it scores nothing and fails with `BudgetTooSmall`, whose `needed` covers that pair.
 
+## Whole shares
+To bill or pay whole cents, ask any report for its `whole_shares(roster)`, with the roster that it came from. That scores nothing, draws no random numbers and uses no floats.
+
+```stet
+import local/credit { Options, Roster, Subset }
+
+// Three riders share a taxi along one road. The farthest stop sets the fare, in cents.
+fn fare(riders: Subset) -> Int {
+  alone = [1_000, 1_600, 2_500]
+  riders.indexes().map(rider => alone[rider]).max() else 0
+}
+
+fn main() {
+  roster = Roster.flat(["ana", "ben", "cy"])
+  report = credit.estimate(roster, fare, _ => 0, Options { method: :exact })
+
+  for bill in report.whole_shares(roster).shares { Console.print("{bill}") }
+}
+```
+```text
+ana: 334
+ben: 633
+cy: 1533
+```
+
+A `WholeShares` has `shares` and `teams`, in the report's order, and `share(name)`, which gives `none` for an unknown name. Each `WholeShare` has a `name` and an `amount`, which is an i128, since a share can be larger than any Int.
+
+- **A share goes to the nearest whole number,** with a tie going away from zero, as long as those add up.
+- **They always add up** to `full_score - empty_score`, and a team's is always the sum of its members'. Above, the fractions are 333⅓, 633⅓ and 1,533⅓, whose nearest numbers would leave a cent of the fare unpaid. In such a report, as few contributors as possible are rounded the other way, and then as few teams. After that it's those closest to halfway, and then those listed first.
+- **Each is less than one away from its fraction,** for teams too. So a share that's already whole, such as zero, never changes.
+- **A sampled report's whole shares are still estimates.** They're as uncertain as its fractions, though they show no errors, and another seed may give others. If a bill mustn't depend on the seed, check that the report says `:exact`.
+
+The roster is needed because a report doesn't say who is in each team. One whose names or teams' sums don't fit the report panics.
+
 ## Reading the results
 - **Teams change the answer.** Teammates join one after another, so the shares estimate the Owen value, which is the Shapley value among the teams and then within each.
 - **Errors only reflect the orders that were seen.** A contributor that matters in very few orders can show an error of zero until one comes up. After just one pair, every error is infinite. After a few, the ranges are too narrow: in one game, the default range held the true share in 78% of runs after 2 pairs, 96% after 5 and 99.9% after 30.
@@ -120,6 +154,7 @@ These hold for any roster, budget and mix of methods, for `estimate` and for a `
 - **Valid input isn't refused.** A roster is refused just when it repeats a name. With a score function that can't fail and numbers that are in range, a `:sampled` or `:auto` run fails only if `max_scores` can't cover one pair. An `:exact` run fails with `BudgetTooSmall` just when it has a price above `max_scores`, and otherwise only as too large. Which rosters are too large is only tested.
 - **A `Subset` shows the right members,** by `has`, `has_index` and `indexes`.
 - **Shares are found and ranked rightly.** `share(name)` gives the contributor or team with just that name, if there is one. `ranked()` has each contributor once, by exact total from the largest down.
+- **Whole shares add up, and stay close.** There's one for each contributor and team, in the roster's order. The contributors' add up to exactly `full_score - empty_score`, and each team's is the sum of its members'. Each is less than one away from its fraction, so none has the opposite sign. If the nearest whole numbers add up in both of those ways, everyone gets theirs. `share(name)` finds them as it does in a report. The compiler checks that asking uses no port, so the same report and roster always give the same answer.
 
 The claims on end scores, idle contributors, mean gains and valid input speak of what your functions return, so they only cover functions that edit nothing and use no ports, and a sampler that's always given the same score function. For other score functions, the first three are proved of the scores in the cache, which has every answer that was given. The rest are proved for any functions with no effects, for the demo's, and for ones that give any sequence of scores, failures and numbers. To prove one for your own functions, repeat it on the function that calls the package, as in `claim if succeeds { result.adds_up() }`.
 
@@ -132,6 +167,7 @@ The claims on end scores, idle contributors, mean gains and valid input speak of
 - That a run stops as soon as it has its minimum of pairs and its leaders are separated, and that rounding in the errors doesn't part ranges that really touch, which is compared with exact arithmetic.
 - What `low()`, `high()` and a subset's `names()` and `size()` return, and that ties in `ranked()` keep the roster's order.
 - That `value()` is the nearest float to a share, and that a printed share is the nearest hundredth, at every size.
+- Who is rounded the other way when the nearest whole numbers don't add up, which is compared with a search of every rounding. That every run's report gets its whole shares without a panic, with scores across the whole of Int.
 
 ## What's checked as it runs
-The options' ranges are checked, and so are the names and positions that you ask a `Subset` about. So are indexes, lookups in the cache and arithmetic, where they aren't proved. Totals have 128 bits, so scores can span the whole of Int. A `Share` that you build yourself needs at least one order. Only the stack limits how deeply teams nest: 100,000 levels worked, and a million panicked.
+The options' ranges are checked, and so are the names and positions that you ask a `Subset` about, and that a report adds up and fits the roster that you give `whole_shares`. So are indexes, lookups in the cache and arithmetic, where they aren't proved. Totals have 128 bits, so scores can span the whole of Int. A `Share` that you build yourself needs at least one order. Only the stack limits how deeply teams nest: 100,000 levels worked, and a million panicked.

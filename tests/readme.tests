@@ -1,8 +1,8 @@
-// The shop in README.md.
+// The shop and the taxi in README.md.
 
 import credit { BudgetTooSmall, Options, Roster, Subset }
 import random
-import ./games { exactly, seeded, unseeded }
+import ./games { exactly, runway, seeded, unseeded }
 
 fn output(running: Subset) -> Int {
   cut = (if running.has("laser") { 90 } else { 0 }) + (if running.has("saw") { 40 } else { 0 })
@@ -66,4 +66,14 @@ test "a sampled report gives the same whole shares each time, with no score or r
   expect report.whole_shares(roster) == whole and (scored, drawn) == calls
   expect report.orders == 22 and report.shares.map(share => share.total) == [720, 260, 1_220, 0]
   expect "{report.shares[0]}" == "laser: 32.73 ± 7.32"
+}
+
+test "the taxi's whole cents pay the whole fare" {
+  roster = Roster.flat(["ana", "ben", "cy"])
+  report = unseeded(roster, exactly, riders => runway(riders, [1_000, 1_600, 2_500]))
+
+  expect report.shares.map(share => "{share}")
+    == ["ana: 333.33 ± 0.00", "ben: 633.33 ± 0.00", "cy: 1533.33 ± 0.00"]
+  expect report.whole_shares(roster).shares.map(bill => "{bill}")
+    == ["ana: 334", "ben: 633", "cy: 1533"]
 }
