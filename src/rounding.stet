@@ -153,18 +153,14 @@ fn Fractions.hand_out(self, node: Node, portion: Portion, amount: i128, edit amo
   proof enough_parts_can_round_up(self, parts, portion, amount)
   given = split(amount, portion.parts)
   for at, part in parts {
-    invariant (old amounts).is_prefix_of(amounts)
     invariant amounts.size == old amounts.size + contributors_of(parts[..at]).size
-    invariant amounts.sum() == (old amounts).sum() + given[..at].sum()
-    invariant @is_each_close(amounts, old amounts.size)
     invariant every done in 0..at { @are_branches_close(parts[done], amounts) }
 
-    spec before = amounts
+    // Each part passes on all that it was given.
+    invariant amounts.sum() == (old amounts).sum() + given[..at].sum()
+
     proof part_starts_next(parts, at, old amounts.size)
     @hand_out(part, portion.parts[at], given[at], edit amounts)
-    prove every done in 0..at { @are_branches_close(parts[done], amounts) } by {
-      branches_stay_close(self, parts[done], before, amounts)
-    }
   }
 
   proof team_is_close(self, node, portion, old amounts, amounts)
@@ -179,8 +175,8 @@ fn split(amount: i128, parts: [Portion]) -> List<i128> {
   spare = Int(amount - amounts.sum())
   line = in_line(parts)
   for turn in 0..spare {
+    // Each turn hands out one unit, to a part that hasn't had one.
     invariant amounts.size == parts.size and amounts.sum() == floors(parts) + turn
-    invariant every at, part in parts { part.allows(amounts[at]) }
     invariant every later in turn..line.size { amounts[line[later]] == parts[line[later]].floor }
 
     amounts[line[turn]] += 1

@@ -78,10 +78,6 @@ proof fn deciding_a_part(subset: Mask, chosen: Mask, left: [Int], part: Node) {
   claim agree(subset, chosen, left + members) == agree(subset, chosen, members + left)
 
   prove every index in members { 0 <= index < 64 * chosen.words.size and not left.has(index) }
-
-  prove if is_out {
-    every index in members { not subset.holds(index) }
-  }
 }
 
 proof fn nobody_is_undecided(subset: Mask, chosen: Mask) {
@@ -315,15 +311,7 @@ proof fn comparing_sizes(cache: Cache, roster: Roster, subsets: [Mask]) {
 
   pigeonhole(cache.scores.keys(), subset => subset, subsets)
   if has_every_beginning(cache, roster) {
-    single_items_are_distinct(subsets)
     pigeonhole(subsets, subset => subset, cache.scores.keys())
-  }
-}
-
-proof fn single_items_are_distinct(subsets: [Mask]) {
-  require every subset in subsets { subsets.count_of(subset) == 1 }
-  claim every at in 0..subsets.size {
-    every earlier in 0..at { subsets[earlier] != subsets[at] }
   }
 }
 
@@ -437,7 +425,6 @@ proof fn lining_up(subset: Mask, parts: [Node], middle: [Int], placed: [Node]) {
     lining_up_a_part(subset, last)
     if splits(subset, last) {
       lining_up(subset, rest, own, [last])
-      prove stays_together([last][0], order)
     } else {
       others = lined_up(subset, rest, middle)
       lining_up(subset, rest, middle, placed)

@@ -64,7 +64,6 @@ proof fn listing_led_orders(parts: [Node], count: Int, order: [Int]) {
     if arranges(parts, order)
         and order.size > 0
         and parts[at].contributors().count_of(order[0]) > 0 {
-      only_one_part_leads(parts, at, order[0])
       leader_fills_the_start(parts, at, order)
       cutting_after_the_leader(parts, at, order, size)
     }
@@ -110,18 +109,12 @@ proof fn parts_stay_distinct(parts: [Node], at: Int) {
   prove every index in rest { rest.count_of(index) == 1 } by { counting_one_part(parts, at, index) }
 }
 
-proof fn only_one_part_leads(parts: [Node], at: Int, index: Int) {
-  require 0 <= at < parts.size, are_distinct(contributors_of(parts))
-  claim contributors_of(parts[..at + 1]).count_of(index) <= 1
-}
-
 proof fn joining_arranges(parts: [Node], at: Int, order: [Int], size: Int) {
   require 0 <= at < parts.size, 0 < size <= order.size
   require is_order_of(parts[at], order[..size]), arranges(parts.without(at), order[size..])
   claim arranges(parts, order) and parts[at].contributors().count_of(order[0]) > 0
 
   any_part_can_lead(parts, at)
-  permutation_count_of(order[..size], parts[at].contributors(), order[..size][0])
   prove every other, part in parts { stays_together(part, order) } by {
     if other == at {
       widening(part, order, 0, size)
@@ -202,7 +195,6 @@ proof fn narrowing(node: Node, order: [Int], from: Int, to: Int) {
     }
   } by {
     stretch = order[start..start + members.size]
-    permutation_count_of(stretch, members, stretch[0])
     permutation_count_of(stretch, members, stretch[members.size - 1])
     prove from <= start and start + members.size <= to
   }

@@ -89,8 +89,6 @@ pub proof fn gain_on_joining(cache: Cache, before: Mask, order: [Int], at: Int) 
   require 0 <= at < order.size, every other, index in order { other == at or index != order[at] }
   claim gain(cache, order[at], before, order)
     == worth(cache, before.plus(order[..at + 1])) - worth(cache, before.plus(order[..at]))
-
-  absentee_gains_nothing(cache, order[at], before, order[..at])
 }
 
 pub proof fn joined_count(starts: [List<Int>], ends: [List<Int>]) {

@@ -74,7 +74,6 @@ proof fn parts_add_up(fractions: Fractions, parts: [Node], portions: [Portion]) 
   if parts.size > 0 {
     last = parts.size - 1
     parts_add_up(fractions, parts[..last], portions[..last])
-    pricing.last_part_comes_last(parts)
     prove fractions.measures(parts[last], portions[last])
   }
 }
@@ -104,14 +103,6 @@ proof fn enough_parts_can_round_up(
 proof fn part_starts_next(parts: [Node], at: Int, first: Int) {
   require 0 <= at < parts.size, starts_at(contributors_of(parts), first)
   claim starts_at(parts[at].contributors(), first + contributors_of(parts[..at]).size)
-
-  prove contributors_of(parts)
-    == contributors_of(parts[..at]) + parts[at].contributors() + contributors_of(parts[at + 1..])
-}
-
-proof fn branches_stay_close(fractions: Fractions, node: Node, before: [i128], after: [i128]) {
-  require before.is_prefix_of(after), fractions.are_branches_close(node, before)
-  claim fractions.are_branches_close(node, after)
 }
 
 proof fn range_has_its_total(fractions: Fractions, from: Int, to: Int) {
@@ -137,9 +128,5 @@ proof fn team_is_close(
 
   claim fractions.are_branches_close(node, after)
 
-  if before.size < after.size {
-    prove is_within_one(after[after.size - 1], fractions.totals[after.size - 1], fractions.orders)
-    range_has_its_total(fractions, before.size, after.size)
-    prove fractions.is_close(after, before.size, after.size)
-  }
+  if before.size < after.size { range_has_its_total(fractions, before.size, after.size) }
 }
