@@ -129,7 +129,7 @@ A `WholeShares` has `shares` and `teams`, in the report's order, and `share(name
 - **Each is less than one away from its fraction,** for teams too. So a share that's already whole, such as zero, never changes.
 - **A sampled report's whole shares are still estimates.** They're as uncertain as its fractions, though they show no errors, and another seed may give others. If a bill mustn't depend on the seed, check that the report says `:exact`.
 
-The roster is needed because a report doesn't say who is in each team. One whose names or teams' sums don't fit the report panics.
+The roster is needed because a report doesn't say who is in each team. One whose names or teams' sums don't fit the report panics. Asking costs little beside the run: with 100,000 contributors, it took under a tenth of a second.
 
 ## Reading the results
 - **Teams change the answer.** Teammates join one after another, so the shares estimate the Owen value, which is the Shapley value among the teams and then within each.
@@ -170,4 +170,4 @@ The claims on end scores, idle contributors, mean gains and valid input speak of
 - Who is rounded the other way when the nearest whole numbers don't add up, which is compared with a search of every rounding. That every run's report gets its whole shares without a panic, with scores across the whole of Int.
 
 ## What's checked as it runs
-The options' ranges are checked, and so are the names and positions that you ask a `Subset` about, and that a report adds up and fits the roster that you give `whole_shares`. So are indexes, lookups in the cache and arithmetic, where they aren't proved. Totals have 128 bits, so scores can span the whole of Int. A `Share` that you build yourself needs at least one order. Only the stack limits how deeply teams nest: 100,000 levels worked, and a million panicked.
+The options' ranges are checked, and so are the names and positions that you ask a `Subset` about, and that a report adds up and fits the roster that you give `whole_shares`. So are indexes, lookups in the cache and arithmetic, where they aren't proved. Totals have 128 bits, so scores can span the whole of Int. A `Share` that you build yourself needs at least one order. Only the stack limits how deeply teams nest: 100,000 levels worked, and a million panicked. Where every level adds a contributor, `whole_shares` can run out of it before a run does: 300,000 levels worked and 350,000 panicked, though a run that deep would need about 30 GB.
