@@ -141,22 +141,26 @@ The roster is needed because a report doesn't say who is in each team. One whose
 - **Memory still grows with the roster.** The cache never shrinks, and each subset in it takes a bit for each contributor, plus the table's overhead. The default `max_scores` bounds the number of subsets, and not their size. With a trivial score, a default run took a second and 350 MB with 1,000 contributors, 2.1 GB with 8,000, and 8 GB with 32,000. Lower `max_scores` to use less. With `none`, memory grows as the square of the roster: 8,000 contributors would take about 17 GB for 1,000 pairs.
 
 ## What's proved
-These hold for any roster, budget and mix of methods, for `estimate` and for a `Sampler` that's continued, however its earlier runs ended. They don't rule out a panic or a call that never ends. Most of the claims are in credit.stet, and those about several calls are in proved.stet.
+These hold for any roster, budget and mix of methods. They cover each run of a `Sampler`, however its earlier runs ended, and so `estimate` too, which just runs a new one. They don't rule out a panic or a call that never ends, and the notes after the list say which score and random functions they cover. Most of the claims are in credit.stet, and those about several calls are in proved.stet.
 - **The shares add up.** A report has a share for each contributor, and as fractions they add up to exactly `full_score - empty_score`. Each team's share is exactly the sum of its members'.
 - **The end scores are yours.** `empty_score` and `full_score` are what your score function gives for nobody and for everyone.
 - **A contributor that never changes the score gets exactly zero.**
 - **Teammates stay adjacent.** A roster has just the contributors and teams that you listed. Every order that's walked, forward or reversed, has each contributor once, and each of those teams in one unbroken stretch.
 - **No subset is scored twice,** in all of a sampler's runs together, though one whose score failed may be asked for again. The score function is only reached through the cache's one helper, `ask`. That `ask` calls it just once is only tested.
 - **The budget is kept.** A run never takes the count of subsets scored past `max_scores`, or of pairs past `max_pairs`, and only says that one is spent if it is. If you leave `max_scores` out, that limit is 2,000,000.
-- **Exact means exact.** If a report says `:exact`, each contributor's fraction is precisely its mean gain over all the orders that keep teammates adjacent, each counted once. Every error and margin is zero. A `:sampled` run never says `:exact`. The claim on the mean is made of a sampler's runs, and `estimate` is a new sampler's first.
+- **Exact means exact.** If a report says `:exact`, each contributor's fraction is precisely its mean gain over all the orders that keep teammates adjacent, each counted once. Every error and margin is zero. A `:sampled` run never says `:exact`.
 - **An exact run costs its price.** The price is the number of subsets that begin some allowed order, and is `none` just when an Int can't hold that. No run of any method scores another subset. An `:exact` run is never stopped by its budget, and when it finishes, the subsets scored number exactly the price. It draws no order and leaves the sampled ones alone, and if it's refused, it has scored nothing and changed nothing.
-- **Separated means apart.** If a report says `:separated`, it has at least its minimum of pairs, whether you gave `min_pairs` or left it out, and each leader is ahead of each other contributor by more than their two margins, as floats. Its `low()` is above their `high()` too, unless the two shares are so large that `value()` is the same for both. Each contributor's and team's margin is `range_width` times its reported `standard_error`. That those errors are right is only tested, and none of this says that the leaders are the true ones.
+- **Separated means apart.** If a report says `:separated`, it has at least its minimum of pairs, whether you gave `min_pairs` or left it out, and each leader is ahead of everyone who isn't a leader by more than their two margins, as floats. Its `low()` is above their `high()` too, unless the two shares are so large that `value()` is the same for both. The leaders needn't be apart from each other. Each contributor's and team's margin is `range_width` times its reported `standard_error`. That those errors are right is only tested, and none of this says that the leaders are the true ones.
 - **Valid input isn't refused.** A roster is refused just when it repeats a name. With a score function that can't fail and numbers that are in range, a `:sampled` or `:auto` run fails only if `max_scores` can't cover one pair. An `:exact` run fails with `BudgetTooSmall` just when it has a price above `max_scores`, and otherwise only as too large. Which rosters are too large is only tested.
 - **A `Subset` shows the right members,** by `has`, `has_index` and `indexes`.
 - **Shares are found and ranked rightly.** `share(name)` gives the contributor or team with just that name, if there is one. `ranked()` has each contributor once, by exact total from the largest down.
-- **Whole shares add up, and stay close.** There's one for each contributor and team, in the roster's order. The contributors' add up to exactly `full_score - empty_score`, and each team's is the sum of its members'. Each is less than one away from its fraction, so none has the opposite sign. If the nearest whole numbers add up in both of those ways, everyone gets theirs. `share(name)` finds them as it does in a report. The compiler checks that asking uses no port, so the same report and roster always give the same answer.
+- **Whole shares add up, and stay close.** There's one for each contributor and team, in the roster's order. The contributors' add up to exactly `full_score - empty_score`, and each team's is the sum of its members'. Each is less than one away from its fraction, so none has the opposite sign. If the nearest whole numbers already add up, in all and in each team, every contributor and team gets its nearest. `share(name)` finds them as it does in a report. The compiler checks that asking uses no port, so the same report and roster always give the same answer.
 
-The claims on end scores, idle contributors, mean gains and valid input speak of what your functions return, so they only cover functions that edit nothing and use no ports, and a sampler that's always given the same score function. For other score functions, the first three are proved of the scores in the cache, which has every answer that was given. The rest are proved for any functions with no effects, for the demo's, and for ones that give any sequence of scores, failures and numbers. To prove one for your own functions, repeat it on the function that calls the package, as in `claim if succeeds { result.adds_up() }`.
+The proofs cover score and random functions that edit nothing and use no ports, the demo's functions, and stand-ins that give any sequence of scores, failures and numbers. To prove a rule for your own functions, repeat its claim on the function that calls the package, as in `claim if succeeds { result.adds_up() }`.
+
+Some rules speak of what your functions return. Those are only proved in full if both functions edit nothing and use no ports, and a sampler is always given the same score function. **A real source of random numbers doesn't qualify:** `n => rng.below(n)` edits `rng`. Where a function doesn't qualify:
+- The end scores, the zero for a contributor that never changes the score, and the exact means are proved of the scores in the cache, which has every answer that your score function gave.
+- That a random number in range is never refused is only tested.
 
 ## What's only tested
 - That no roster at a price of 2,000,000 or less is too large for exact shares, by a search of every shape with a model of the denominator. That `:auto` is exact whenever it may be, that `needed` is right, and that an exact `orders` depends only on the roster.
