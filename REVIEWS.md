@@ -23,3 +23,21 @@ I used a separate program that adds the package with `stet add`.
 - 20,000 random games of up to seven contributors, against a model in exact fractions that lists every order and every rounding. They had nested, empty and one-member teams, many ties, scores at both ends of Int, and both methods. I compared shares, errors, `value()`, printed shares, prices, counts of scores, separated leaders and whole shares. In 5,564 of them, somebody had to leave their nearest number.
 - README.md's shop and taxi programs, and names that are empty, hold a newline or differ only in how an accent is encoded.
 - Whole shares from real runs: 20 contributors exactly, 100,000 sampled, 60,000 levels of teams inside tasks, and 600,000 levels of one-part teams. Also 5,000 tied leaders among 10,000, with huge scores. The timed runs took seconds at most.
+
+## 2027-01-08, second review, at 8beafed
+
+### Bugs
+I found no new one. The code hasn't changed since the review above, so its bug is still open.
+
+### For the owner to decide
+README.md names both of these gaps. Each count is over `random.new(1)` to `random.new(1000)`.
+- **A run that names the right leaders can still show a wrong share as ± 0.00.** Take the Security Council: five members have 7 votes, ten have 1, and 39 votes score 2,145. The ten are each owed 4. With `leaders: 5`, every run said `:separated` with the right five, and every one gave some member a wrong share with a margin of zero. With the defaults, 221 did. A small budget does the same in a game without rare gains: of six taxi riders whose fares alone are 1,000 to 6,000, with `max_pairs: 5` and `leaders: 0`, 261 runs had such a share. Someone who bills from these reports gets no warning but the `stop`.
+- **A rare gain can fool a default run on a small roster too,** where an exact run would take just 64 scores. Of c0 to c5, c0 always adds 100, and the subset of just c1 and c2 scores 100,000. Seed 23 said `:separated` after 60 orders, with c0 first at `100.00 ± 0.00`. Its exact share is the lowest, -1,566.67, and c1 and c2 each have 3,333.33. 13 runs were wrongly separated, and 85 with ten contributors.
+
+### What else I tried, and found right
+I used separate programs that add the package with `stet add`.
+- **Samplers with a history.** 12,300 random samplers had 55,768 runs in all, which mixed the three methods, failed scores, bad random numbers, and limits that rose and fell. Rosters had up to 13 contributors, or 63 to 65, or 127 to 129. A model in exact fractions agreed on every stop, failure, share, error, and count of scores and draws. Up to 13 contributors, a search agreed on every whole share. The model copies the package's shuffle, the order in which an exact run asks, and the early refusal behind the open bug, so it doesn't check those.
+- **Scores with effects.** Scores that print, read a file or run an `estimate` of their own, four runs in tasks at once, and a copied sampler. A sampler that was cut off three times by a deadline ended with the report of an unbroken run.
+- **Many ties.** 1,000 default runs each of majority, unanimity, two-key, glove and taxi games, with 3, 4, 6 and 12 contributors, against their exact shares. None separated tied leaders or named a wrong one.
+- **A caller's release and proofs.** README.md's first example released in 23 seconds, and its advice to repeat `adds_up()` as a claim works. A caller with nine calls of `estimate` or `run` and three claims also released, but its first `stet prove` took five minutes on a busy machine.
+- **Times.** Exact runs of eight shapes, at prices up to 1,673,900, took under 2 seconds each. Sampled runs with 2,000 levels of teams, 20,000 empty teams or ten million pairs took under 7. With 1,000 tied contributors, `leaders` made no difference. Two calls are slow on large rosters: a score that calls `names()` took a default run of 1,000 from 1 second to 21, and finding each of 100,000 whole shares by name took 20.
