@@ -1,10 +1,10 @@
 // Examples of whole shares.
 
-import credit { Report, Roster, Subset, WholeShare, WholeShares }
+import credit { Options, Report, Roster, Subset, WholeShare, WholeShares }
 import runtime
 import sim
 import tasks
-import ./games { exactly, numbered, runway, unseeded }
+import ./games { exactly, numbered, runway, seeded, unseeded }
 
 fn exact_whole(roster: Roster, score: fn(Subset) -> Int) -> WholeShares {
   unseeded(roster, exactly, score).whole_shares(roster)
@@ -110,6 +110,45 @@ test "a roster that doesn't fit the report panics" {
   )
 
   expect is_refused(report, other)
+}
+
+// It's 101 if a or b is in, and 101 more if c or d is.
+fn two_halves(subset: Subset) -> Int {
+  runway(subset, [101, 101, 0, 0]) + runway(subset, [0, 0, 101, 101])
+}
+
+test "a roster whose team has other members is refused, though its sums fit" {
+  roster = Roster.new([:team("t", [:one("a"), :one("b")]), :one("c"), :one("d")])
+  afresh = Roster.new([:team("t", [:one("a"), :one("b")]), :one("c"), :one("d")])
+  report = unseeded(roster, exactly, two_halves)
+  whole = report.whole_shares(roster)
+  expect amounts(whole) == [50, 51, 50, 51] and whole.teams.map(team => "{team}") == ["t: 101"]
+  expect report.whole_shares(afresh) == whole
+
+  rearranged = Roster.new([:one("a"), :team("t", [:one("b"), :one("c")]), :one("d")])
+  expect is_refused(report, rearranged)
+}
+
+test "so is one whose inner team has other members" {
+  roster = Roster.new([:team("all", [:team("t", [:one("a"), :one("b")]), :one("c"), :one("d")])])
+  report = unseeded(roster, exactly, two_halves)
+  whole = report.whole_shares(roster)
+  expect amounts(whole) == [50, 51, 50, 51]
+  expect whole.teams.map(team => "{team}") == ["all: 202", "t: 101"]
+
+  rearranged =
+    Roster.new([:team("all", [:one("a"), :one("b"), :team("t", [:one("c"), :one("d")])])])
+  expect is_refused(report, rearranged)
+}
+
+test "a rearranged roster is refused even if no amount would change" {
+  roster = Roster.new([:team("t", [:one("a")]), :one("b")])
+  report = seeded(roster, 1, Options {}, subset => runway(subset, [10, 0]))
+  expect report.stop == :separated and report.orders == 60
+
+  whole = report.whole_shares(roster)
+  expect (whole.shares + whole.teams).map(share => "{share}") == ["a: 10", "b: 0", "t: 10"]
+  expect is_refused(report, Roster.new([:team("t", [:one("a"), :one("b")])]))
 }
 
 test "a report that was edited so that it doesn't add up panics" {
