@@ -3,6 +3,7 @@
 
 import ./credit {
   BadRandomNumber, BudgetTooSmall, Options, Report, Roster, Sampler, Subset, TooLargeForExact,
+  WholeShares,
 }
 import ./src/cache
 import ./src/orders
@@ -73,6 +74,31 @@ pub fn run_after<E>(
   report = sampler.run(score, below, last_run)
   proof credit.exact_report_follows_score(sampler, report, score)
   report
+}
+
+// A run's report is only ever billed with a roster that has that run's contributors and teams, in
+// the same order, and the same contributors in each team.
+pub fn billed_with<E>(
+  other: Roster,
+  roster: Roster,
+  earlier_runs: [Options],
+  last_run: Options,
+  score: fn(Subset) -> Int fails E,
+  below: fn(Int) -> Int,
+) -> WholeShares fails BudgetTooSmall | TooLargeForExact | BadRandomNumber | E {
+  claim if succeeds {
+    other.names == roster.names and other.teams.size == roster.teams.size
+  }
+
+  claim if succeeds {
+    every at, team in roster.teams {
+      other.teams[at].name == team.name
+        and other.names[other.teams[at].from..other.teams[at].to]
+          == roster.names[team.from..team.to]
+    }
+  }
+
+  run_after(roster, earlier_runs, last_run, score, below).whole_shares(other)
 }
 
 // A whole example, which shows that a real score function can meet the conditions of those claims.

@@ -1,10 +1,11 @@
 // Examples of whole shares.
 
-import credit { Options, Report, Roster, Subset, WholeShare, WholeShares }
+import credit { Member, Options, Report, Roster, Subset, WholeShare, WholeShares }
+import random
 import runtime
 import sim
 import tasks
-import ./games { exactly, numbered, runway, seeded, unseeded }
+import ./games { arbitrary_score, exactly, numbered, runway, seeded, unseeded }
 
 fn exact_whole(roster: Roster, score: fn(Subset) -> Int) -> WholeShares {
   unseeded(roster, exactly, score).whole_shares(roster)
@@ -149,6 +150,57 @@ test "a rearranged roster is refused even if no amount would change" {
   whole = report.whole_shares(roster)
   expect (whole.shares + whole.teams).map(share => "{share}") == ["a: 10", "b: 0", "t: 10"]
   expect is_refused(report, Roster.new([:team("t", [:one("a"), :one("b")])]))
+}
+
+// Puts c0, c1 and so on in the teams t0, t1 and so on, at random, with both kinds of name in order.
+// Returns the roster, and the contributors in each team.
+fn arranged(count: Size, team_count: Size, edit rng: random.Rng) -> (Roster, List<List<Text>>) {
+  var parts = List.filled_by(count, at => Member.one("c{at}"))
+  var in_teams = List<List<Text>>(), from = count
+
+  // Each new team starts no later than the last, so it's listed before that one.
+  for team in reverse 0..team_count {
+    from = rng.below(from + 1)
+    to = from + rng.below(parts.size - from + 1)
+    in_teams.insert(0, contributors_in(parts[from..to]))
+    parts = parts[..from] + [Member.team("t{team}", parts[from..to])] + parts[to..]
+  }
+
+  (Roster.new(parts), in_teams)
+}
+
+fn contributors_in(members: [Member]) -> List<Text> {
+  members.flat_map(member => match member {
+    :one(name) => List.filled(1, name)
+    :team(_, inner) => contributors_in(inner)
+  })
+}
+
+type Handful = Int where 0 <= it <= 4
+
+test "a roster gets the report's whole shares if its teams match, and is refused if not" (
+  count: Handful,
+  team_count: Handful,
+  method: credit.Method,
+  seed: Int,
+) {
+  var rng = random.new(seed)
+  (roster, in_teams) = arranged(count, team_count, edit rng)
+
+  // Small scores make ties, and sums that fit other teams. With 1, every sum fits.
+  spread = 1 + rng.below(3)
+  report = seeded(roster, seed, Options { method, max_pairs: 3 }, subset => {
+    arbitrary_score(subset.indexes(), seed) % spread
+  })
+
+  for _ in 0..20 {
+    (other, in_others) = arranged(count, team_count, edit rng)
+    if in_others == in_teams {
+      expect report.whole_shares(other) == report.whole_shares(roster)
+    } else {
+      expect is_refused(report, other)
+    }
+  }
 }
 
 test "a report that was edited so that it doesn't add up panics" {
