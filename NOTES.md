@@ -15,7 +15,7 @@ They cover every method, and any mix of methods on one sampler.
 8. A report that says `exact` gives everyone precisely their mean gain over all the orders that rule 3 allows, with no rounding.
 9. An exact run is either refused before any score, or never stopped by its budget. Once it finishes, the subsets scored number exactly the roster's price.
 10. Each contributor's and each team's whole share is less than one away from its exact fraction.
-11. The same report always gives the same whole shares.
+11. The same report always gives the same whole shares, whatever roster is passed. If it can't, it's refused.
 
 ## Other rules
 The owner has settled these:
@@ -24,6 +24,7 @@ The owner has settled these:
 - The budget counts both subsets scored and pairs of orders. Scores alone wouldn't do, since a small roster soon has every subset cached, and would never spend them.
 - An order doesn't count if the budget ends during its reverse. The two count together, since the standard error is measured over pairs.
 - The defaults of `min_pairs` and `max_scores` are those in README.md, with the limits that it gives: rarer gains can still fool a run, and memory still grows with the roster.
+- A run's report gives whole shares only for a roster with that run's contributors and teams, in the same order, and the same contributors in each team. It may have been built separately. Any other roster panics, even if the amounts would have been the same.
 - A sampled run that can't afford its first pair after a failed exact run fails with `BudgetTooSmall` before any score, and keeps its order. Its `needed` is the scores so far, plus those that the pair lacks.
 
 The rest:
@@ -39,4 +40,5 @@ The rest:
 - A roster's fractions are too large for exact shares just when an Int can't hold that number.
 - `auto` chooses by the roster and `max_scores` alone, whatever is cached. If it samples with `max_scores` `none`, it has no limit.
 - A whole share is the whole number nearest its fraction, with a tie going away from zero, unless a report's nearest numbers would break rule 1. Then, of the answers that keep rules 1 and 10, it gets the one that moves the fewest contributors off their nearest numbers, then the fewest teams, then leaves the contributors closest to their fractions in total, and then moves those listed first. Teams with the same members count once there, and a team of one contributor doesn't count.
-- Whole shares are asked for with the roster that the report came from, since a report doesn't say who is in each team. A roster whose names or teams' sums don't fit the report panics, and so does a report that was built or edited so that it doesn't add up. Another roster that happens to fit can't be told from the right one.
+- Two rosters that differ only in where an empty team sits among the contributors, or inside which team, both fit a report, as long as the teams come in the same order.
+- A report that was built or edited so that it doesn't add up gets the same panic as a wrong roster. So does one that has teams and was saved without `team_spans`.

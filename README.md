@@ -48,7 +48,7 @@ demo/main.stet is a longer example, with nested teams and a run that's continued
 | `method` | `:sampled` | `:sampled` walks random orders. `:exact` gives exact shares, or refuses. `:auto` acts as `:exact` if that wouldn't be refused, and otherwise as `:sampled`. With `max_scores: none`, it makes that choice as if the limit were 2,000,000. |
 
 ## What you get
-A `Report` has `shares` for the contributors and `teams` for the teams, with `ranked()` and `share(name)` to find them. `stop` is `:separated`, `:scores_spent`, `:pairs_spent` or `:exact`. It also has `empty_score`, `full_score`, `orders` and `subsets_scored`.
+A `Report` has `shares` for the contributors and `teams` for the teams, with `ranked()` and `share(name)` to find them. `stop` is `:separated`, `:scores_spent`, `:pairs_spent` or `:exact`. It also has `empty_score`, `full_score`, `orders` and `subsets_scored`, and `team_spans`, which records who was in each team.
 
 A `Share` is exactly `total / orders`, in whole numbers. `value()` is the nearest float to that, `standard_error` is its uncertainty, and `low()` and `high()` are `margin` below and above it.
 
@@ -129,7 +129,9 @@ A `WholeShares` has `shares` and `teams`, in the report's order, and `share(name
 - **Each is less than one away from its fraction,** for teams too. So a share that's already whole, such as zero, never changes.
 - **A sampled report's whole shares are still estimates.** They're as uncertain as its fractions, though they show no errors, and another seed may give others. If a bill mustn't depend on the seed, check that the report says `:exact`.
 
-The roster is needed because a report doesn't say who is in each team. One whose names or teams' sums don't fit the report panics. Asking costs little beside the run: with 100,000 contributors, it took under a tenth of a second.
+**Any other roster panics,** even if the amounts would have been the same, so an old report can't be billed with rearranged teams. The roster has to have the run's contributors and teams, in the same order, and the same contributors in each team. An equal one that you build afresh will do. If you build a report with teams by hand, give it `team_spans: roster.team_spans()`, or it fits no roster.
+
+Asking costs little beside the run: with 100,000 contributors, it took under a tenth of a second.
 
 ## Reading the results
 - **Teams change the answer.** Teammates join one after another, so the shares estimate the Owen value, which is the Shapley value among the teams and then within each.
@@ -155,6 +157,7 @@ These hold for any roster, budget and mix of methods. They cover each run of a `
 - **A `Subset` shows the right members,** by `has`, `has_index` and `indexes`.
 - **Shares are found and ranked rightly.** `share(name)` gives the contributor or team with just that name, if there is one. `ranked()` has each contributor once, by exact total from the largest down.
 - **Whole shares add up, and stay close.** There's one for each contributor and team, in the roster's order. The contributors' add up to exactly `full_score - empty_score`, and each team's is the sum of its members'. Each is less than one away from its fraction, so none has the opposite sign. If the nearest whole numbers already add up, in all and in each team, every contributor and team gets its nearest. `share(name)` finds them as it does in a report. The compiler checks that asking uses no port, so the same report and roster always give the same answer.
+- **A report isn't billed with the wrong roster.** If a run's report gives whole shares for a roster, that roster has the run's contributors and teams, in the same order, and the same contributors in each team. That every such roster is accepted, and gets the same whole shares, is only tested.
 
 The proofs cover score and random functions that edit nothing and use no ports, the demo's functions, and stand-ins that give any sequence of scores, failures and numbers. To prove a rule for your own functions, repeat its claim on the function that calls the package, as in `claim if succeeds { result.adds_up() }`.
 

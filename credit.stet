@@ -28,6 +28,7 @@ import ./src/whole
 pub type Member = rosters.Member
 pub type Roster = rosters.Roster
 pub type Team = rosters.Team
+pub type Span = rosters.Span
 pub type Subset = subsets.Subset
 pub type Share = shares.Share
 pub type WholeShare = whole.WholeShare
@@ -87,6 +88,9 @@ pub data Report {
   // common denominator, which depends only on the roster.
   orders: Int,
   subsets_scored: Int,
+  // Who was in each team, from the roster's `team_spans()`. A report that has teams and leaves this
+  // out fits no roster, so it has no whole shares.
+  team_spans: List<Span> = [],
 }
 
 // Says whether the shares, as exact fractions, add up to the full score minus the empty score.
@@ -96,10 +100,12 @@ pub spec fn Report.adds_up(self) -> Bool {
     and @shares.sum(share => share.total) == @orders * (@full_score - @empty_score)
 }
 
-// Says whether each of the roster's teams has a share, which is exactly the sum of its members'.
+// Says whether the report has just the roster's teams, with the same members, and each one's share
+// is exactly the sum of its members'.
 pub spec fn Report.sums_teams(self, roster: Roster) -> Bool {
   @shares.size == roster.names.size
     and @teams.size == roster.teams.size
+    and @team_spans == roster.team_spans()
     and every at, team in roster.teams {
       @teams[at].name == team.name
         and @teams[at].orders == @orders
@@ -180,7 +186,8 @@ spec fn Report.sum_of_nearest(self, members: [Share]) -> Int {
 // nearest its fraction, with a tie going away from zero, unless those wouldn't add up. Then as few
 // contributors as possible are rounded the other way.
 //
-// `roster` has to be the one that gave this report, which doesn't itself say who is in each team.
+// Panics unless `roster` has the same contributors and teams as the one that gave this report, in
+// the same order, and the same contributors in each team.
 pub fn Report.whole_shares(self, roster: Roster) -> WholeShares uses nothing {
   claim result.shares.size == @shares.size and result.teams.size == @teams.size
   claim result.shares.sum(share => share.amount) == @full_score - @empty_score
@@ -234,7 +241,7 @@ fn Report.nearest_amounts(self, roster: Roster) -> List<i128>? {
   amounts
 }
 
-// Says whether the report has the roster's names, and adds up, in all and in each of its teams.
+// Says whether the report has the roster's names and teams, and adds up, in all and in each team.
 fn Report.fits(self, roster: Roster) -> Bool {
   claim result
     == (@adds_up()
@@ -251,6 +258,7 @@ fn Report.fits(self, roster: Roster) -> Bool {
 
   @shares.map(share => share.name) == roster.names
     and @teams.map(team => team.name) == roster.teams.map(team => team.name)
+    and @team_spans == roster.team_spans()
     and @orders > 0
     and @shares.all(share => share.orders == @orders)
     and @teams.all(team => team.orders == @orders)
@@ -569,6 +577,7 @@ fn Sampler.exact_report(self, totals: [i128], denominator: Int) -> Report {
     full_score,
     orders: denominator,
     subsets_scored: @cache.scores.size,
+    team_spans: @roster.team_spans(),
   }
 }
 
@@ -654,5 +663,6 @@ fn Sampler.report(self, stop: Stop, options: Options) -> Report {
     full_score,
     orders: 2 * @tally.pairs,
     subsets_scored: @cache.scores.size,
+    team_spans: @roster.team_spans(),
   }
 }

@@ -89,6 +89,14 @@ pub spec fn Team.matches(self, listed: Member, names: [Text]) -> Bool {
     and names[@from..@to] == listed.names()
 }
 
+// The contributors `from..to`. Nobody is always `0..0`, so that the same contributors are the same
+// span.
+pub data Span { from: Size, to: Size }
+
+fn Team.span(self) -> Span {
+  if @from == @to { Span { from: 0, to: 0 } } else { Span { from: @from, to: @to } }
+}
+
 pub data DuplicateName { name: Text }
 
 DuplicateName is Shown {
@@ -182,6 +190,9 @@ pub fn Roster.flat(names: [Text]) -> Roster fails DuplicateName {
 
 // The number of contributors.
 pub fn Roster.size(self) -> Size { @names.size }
+
+// Returns who is in each team.
+pub fn Roster.team_spans(self) -> List<Span> { @teams.map(team => team.span()) }
 
 // The price, even if an Int can't hold it.
 pub spec fn Roster.beginning_count(self) -> Int {

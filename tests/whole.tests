@@ -203,6 +203,25 @@ test "a roster gets the report's whole shares if its teams match, and is refused
   }
 }
 
+test "it doesn't matter where an empty team is listed among the contributors" {
+  roster = Roster.new([:team("idle", []), :one("a"), :one("b")])
+  moved = Roster.new([:one("a"), :team("idle", []), :one("b")])
+  report = unseeded(roster, exactly, subset => runway(subset, [1, 1]))
+  expect report == unseeded(moved, exactly, subset => runway(subset, [1, 1]))
+  expect report.whole_shares(moved) == report.whole_shares(roster)
+}
+
+test "a report that's built by hand has to say who is in its teams" {
+  roster = Roster.new([:team("t", [:one("a")]), :one("b")])
+  Report { shares, teams, stop, empty_score, full_score, orders, subsets_scored, .. } =
+    unseeded(roster, exactly, subset => runway(subset, [10, 30]))
+  by_hand = Report { shares, teams, stop, empty_score, full_score, orders, subsets_scored }
+  expect is_refused(by_hand, roster)
+
+  complete = Report { ..by_hand, team_spans: roster.team_spans() }
+  expect amounts(complete.whole_shares(roster)) == [5, 25]
+}
+
 test "a report that was edited so that it doesn't add up panics" {
   report = unseeded(numbered(2), exactly, subset => runway(subset, [10, 30]))
   edited = each(Report { ..report, full_score: 31 }, Report { ..report, orders: 0 })
