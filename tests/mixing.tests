@@ -1,6 +1,6 @@
 // Runs of different methods on one sampler.
 
-import credit { BudgetTooSmall, Method, Options, Report, Sampler, Subset }
+import credit { BudgetTooSmall, Method, Options, Report, Sampler, Stop, Subset }
 import random
 import ../src/helpers { Shape }
 import ./games { arbitrary_score, exactly, numbered, seeded, unseeded, vote }
@@ -85,6 +85,66 @@ test "a first pair is refused if a failed exact run has spent its budget" {
   }
 
   panic("it wasn't refused")
+}
+
+fn headcount(subset: Subset) -> Int { subset.size() }
+
+fn after_failed_exact_run(count: Size, answers: Int) -> Session {
+  var session = Session { sampler: Sampler.new(numbered(count)) }
+  expect session.run(exactly, headcount, good_calls: answers) fails Offline {}
+  session
+}
+
+// Returns what a run that's refused before any score says that it needs.
+fn Session.needed(edit self, options: Options) -> Int {
+  _ = @run(options, _ => panic("scored")) catch BudgetTooSmall { needed } { return needed }
+  panic("it wasn't refused")
+}
+
+// Returns a run's stop, orders and subsets.
+fn Session.outcome(edit self, options: Options) -> (Stop, Int, Int) {
+  report = @run(options, headcount)
+  (report.stop, report.orders, report.subsets_scored)
+}
+
+test "after a failed exact run, even a tiny limit is told what the first pair needs" {
+  method = each(Method.sampled, Method.auto)
+  var session = after_failed_exact_run(6, 14)
+  expect session.needed(Options { method, max_scores: each(11, 0) }) == 22
+  expect session.outcome(Options { method, max_scores: 22 }) == (:scores_spent, 2, 22)
+}
+
+test "each refusal of a first pair names the same budget" {
+  var session = after_failed_exact_run(4, 10)
+  expect session.needed(Options { max_scores: 7 }) == 13
+  expect session.needed(Options { max_scores: 12 }) == 13
+  expect session.outcome(Options { max_scores: 13 }) == (:scores_spent, 2, 13)
+}
+
+test "a first pair that lacks one subset needs every score so far too" {
+  var session = after_failed_exact_run(6, 63)
+  expect session.needed(Options { max_scores: 11 }) == 64
+  expect session.outcome(Options { max_scores: 64 }) == (:pairs_spent, 2_000, 64)
+}
+
+test "a new sampler needs two scores for each contributor, and draws nothing to say so" {
+  var session = Session { sampler: Sampler.new(numbered(6)) }
+  expect session.sampler.run(_ => panic("scored"), _ => panic("drew"), Options {
+    max_scores: 11,
+  }) fails BudgetTooSmall { needed: 12 }
+
+  expect session.outcome(Options { max_scores: 12 }) == (:scores_spent, 2, 12)
+}
+
+test "so does one whose exact run finished" {
+  var session = Session { sampler: Sampler.new(numbered(6)) }
+  _ = session.run(exactly, headcount)
+  expect session.sampler.run(_ => panic("scored"), _ => panic("drew"), Options {
+    max_scores: 11,
+  }) fails BudgetTooSmall { needed: 12 }
+
+  report = session.run(Options { max_scores: 12 }, _ => panic("scored"))
+  expect (report.stop, report.orders, report.subsets_scored) == (:pairs_spent, 2_000, 64)
 }
 
 type Few = Int where 0 <= it <= 20
