@@ -154,6 +154,36 @@ pub fn continued_with_valid_input(
   sampler.run(score, below, last_run)
 }
 
+// Retries once with the budget that a refusal names, which is then never refused, whatever the
+// sampler has been through. The scores and the random numbers are as in `keep_running`.
+pub fn retry_with_needed(
+  edit sampler: Sampler,
+  options: Options,
+  answers: [Int?],
+  numbers: [Int],
+) -> Report fails BudgetTooSmall | TooLargeForExact | BadRandomNumber | NoScore {
+  claim never fails BudgetTooSmall
+
+  run_with(edit sampler, options, answers, numbers) catch BudgetTooSmall { needed } {
+    run_with(edit sampler, Options { ..options, max_scores: needed }, answers, numbers)
+  }
+}
+
+fn run_with(edit sampler: Sampler, options: Options, answers: [Int?], numbers: [Int]) -> Report {
+  var answered = 0, drawn = 0
+  sampler.run(
+    _ => {
+      answered += 1
+      answers[answered - 1] else fail NoScore {}
+    },
+    _ => {
+      drawn += 1
+      numbers[drawn - 1]
+    },
+    options,
+  )
+}
+
 // With `min_pairs` left out, no run is separated before it has 30 pairs, and five for each
 // contributor, whatever its other options and the runs before it.
 pub fn with_default_minimum<E>(

@@ -1,10 +1,10 @@
 // Runs of different methods on one sampler.
 
-import credit { BudgetTooSmall, Method, Options, Report, Sampler, Stop, Subset }
+import credit { BudgetTooSmall, Method, Options, Report, Roster, Sampler, Stop, Subset }
 import random
 import ../src/helpers { Shape }
 import ./games { arbitrary_score, exactly, numbered, seeded, unseeded, vote }
-import ./listing { small_roster }
+import ./listing { beginnings, small_roster }
 
 data Offline {}
 
@@ -181,6 +181,49 @@ test "in any mix of runs, each report is that of a new sampler" (shapes: List<Sh
       unbroken = seeded(roster, 1, Options { max_pairs: report.orders / 2 }, worth)
       expect run.method is not :exact and report.stop is not :exact
       expect report.shares == unbroken.shares and report.teams == unbroken.teams
+    }
+  }
+}
+
+// The subsets of the first order that a session draws, and of its reverse.
+fn first_pair(roster: Roster) -> Set<List<Size>> {
+  var session = Session { sampler: Sampler.new(roster) }
+  _ = session.run(Options { max_pairs: 1 }, worth)
+  session.scored
+}
+
+// The least limit that a run needs, in the words of NOTES.md. Once a pair has been counted, the
+// first one lacks nothing.
+fn Session.least_limit(self, roster: Roster, method: Method) -> Int {
+  if method is :exact { return beginnings(roster).size }
+  lacking = first_pair(roster).difference(@scored).size
+  if lacking > 0 { @scored.size + lacking } else { max(2 * roster.size(), 1) }
+}
+
+test "after any runs, a limit is refused just if it's too small, and told one that's enough" (
+  shapes: List<Shape>,
+  exact_answers: Budget,
+  runs: Runs,
+) {
+  roster = small_roster(shapes)
+  var session = Session { sampler: Sampler.new(roster) }
+  _ = session.run(exactly, worth, exact_answers) catch Offline(_) {}
+
+  for run in runs {
+    options = Options { method: run.method, max_pairs: 1 + run.spare_pairs }
+    least = session.least_limit(roster, run.method)
+    for limit in [0, least / 2, least - 1] {
+      var retrying = copy session
+      expect retrying.needed(Options { ..options, max_scores: limit }) == least
+      _ = retrying.run(Options { ..options, max_scores: least }, worth)
+    }
+
+    _ = session.run(
+      Options { ..options, max_scores: run.max_scores },
+      worth,
+      run.good_calls,
+    ) catch failure {
+      if failure is not Offline(_) { expect run.max_scores is some(limit) and limit < least }
     }
   }
 }
