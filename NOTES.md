@@ -16,6 +16,7 @@ They cover every method, and any mix of methods on one sampler.
 9. An exact run is either refused before any score, or never stopped by its budget. Once it finishes, the subsets scored number exactly the roster's price.
 10. Each contributor's and each team's whole share is less than one away from its exact fraction.
 11. The same report always gives the same whole shares, whatever roster is passed. If it can't, it's refused.
+12. After `BudgetTooSmall`, running that sampler again with `max_scores` set to `needed`, and the other options the same, never fails with `BudgetTooSmall`.
 
 ## Other rules
 The owner has settled these:
@@ -25,7 +26,8 @@ The owner has settled these:
 - An order doesn't count if the budget ends during its reverse. The two count together, since the standard error is measured over pairs.
 - The defaults of `min_pairs` and `max_scores` are those in README.md, with the limits that it gives: rarer gains can still fool a run, and memory still grows with the roster.
 - A run's report gives whole shares only for a roster with that run's contributors and teams, in the same order, and the same contributors in each team. It may have been built separately. Any other roster panics, even if the amounts would have been the same.
-- A sampled run that can't afford its first pair after a failed exact run fails with `BudgetTooSmall` before any score, and keeps its order. Its `needed` is the scores so far, plus those that the pair lacks.
+- A sampled run that can't afford its sampler's first pair fails with `BudgetTooSmall` before any score. If that pair lacks some subsets, `needed` is the scores so far plus those that it lacks, however small `max_scores` was. The run may draw its order, and then keeps it for the next.
+- Otherwise, a limit below two scores for each contributor is refused, and `needed` is that many, or 1 for an empty roster. A sampler with no scores is refused without drawing a random number.
 
 The rest:
 - Names are compared byte for byte, and a team can't have a contributor's name.
@@ -35,6 +37,7 @@ The rest:
 - If `leaders` is the whole roster or more, there's nobody to separate them from, and the run uses its budget.
 - Ranges count as touching if the space between them is at most a billionth of their two margins, since rounding could have made it.
 - A bad random number loses only the order that was being drawn. The next run draws a new one from the start.
+- A run that's refused for its budget only draws an order if a failed exact run has scored some of the price, and no order has been drawn yet. If it's then given a bad random number, it fails with `BadRandomNumber` instead.
 - A share is printed to the nearest hundredth of its exact fraction. A tie goes away from zero, and 0.00 has no sign.
 - An exact report's `orders` is 1 for a lone contributor or nobody. For a roster or team of k parts, it's the least common multiple of 1 to k, times the least common multiple of what its parts would have. Empty teams aren't counted as parts.
 - A roster's fractions are too large for exact shares just when an Int can't hold that number.

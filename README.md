@@ -54,6 +54,10 @@ A `Share` is exactly `total / orders`, in whole numbers. `value()` is the neares
 
 To go on with a larger budget, or after your score function has failed, make a `Sampler.new(roster)` and call its `run(score, below, options)` again with the same score function. It keeps every score and order. The limits count all its runs together.
 
+**After `BudgetTooSmall`, one retry is enough.** Run that sampler again with `max_scores` set to `needed`, and the other options the same. The refused run scores nothing. For a sampled run, `needed` is one of these:
+- If the sampler has counted no pair, and its first pair lacks some subsets, it's the scores so far plus those that the pair lacks, however small `max_scores` was. After a failed exact run, that depends on the order, so the refused run may draw one, and keeps it for the next run.
+- Otherwise it's two scores for each contributor, and any limit below that is refused. A sampler with no scores is refused without drawing a random number.
+
 ## Exact shares
 An exact share is a contributor's mean gain over every order that keeps teammates adjacent, so it doesn't change with the seed. For the shop above:
 
@@ -95,7 +99,7 @@ A refusal comes before any score, and leaves a sampler unchanged. You get the fi
 2. `BudgetTooSmall`, with the price as `needed`, if that's above `max_scores`, whatever is cached.
 3. `TooLargeForExact`, if an Int can't hold the denominator. That never happens at a price of 2,000,000 or less. Without teams, it takes 43 contributors.
 
-A `Sampler` can mix methods, with one cache and one budget of scores. An exact run pays only for the subsets that are missing, and its report is the same whatever ran before. If your score fails, the failure comes back, under `:auto` too, and the scores so far are kept. A later sampled run carries on from the sampled orders alone. If it has none yet, and a failed exact run has left too little of `max_scores` for its first pair, it scores nothing and fails with `BudgetTooSmall`, whose `needed` covers that pair.
+A `Sampler` can mix methods, with one cache and one budget of scores. An exact run pays only for the subsets that are missing, and its report is the same whatever ran before. If your score fails, the failure comes back, under `:auto` too, and the scores so far are kept. A later sampled run carries on from the sampled orders alone.
 
 ## Whole shares
 To bill or pay whole cents, ask any report for its `whole_shares(roster)`, with the roster that it came from. That scores nothing, draws no random numbers and uses no floats.
@@ -154,6 +158,7 @@ These hold for any roster, budget and mix of methods. They cover each run of a `
 - **An exact run costs its price.** The price is the number of subsets that begin some allowed order, and is `none` just when an Int can't hold that. No run of any method scores another subset. An `:exact` run is never stopped by its budget, and when it finishes, the subsets scored number exactly the price. It draws no order and leaves the sampled ones alone, and if it's refused, it has scored nothing and changed nothing.
 - **Separated means apart.** If a report says `:separated`, it has at least its minimum of pairs, whether you gave `min_pairs` or left it out, and each leader is ahead of everyone who isn't a leader by more than their two margins, as floats. Its `low()` is above their `high()` too, unless the two shares are so large that `value()` is the same for both. The leaders needn't be apart from each other. Each contributor's and team's margin is `range_width` times its reported `standard_error`. That those errors are right is only tested, and none of this says that the leaders are the true ones.
 - **Valid input isn't refused.** A roster is refused just when it repeats a name. With a score function that can't fail and numbers that are in range, a `:sampled` or `:auto` run fails only if `max_scores` can't cover one pair. An `:exact` run fails with `BudgetTooSmall` just when it has a price above `max_scores`, and otherwise only as too large. Which rosters are too large is only tested.
+- **`needed` is enough.** After `BudgetTooSmall`, a run of that sampler with `max_scores` set to `needed`, and the other options the same, never fails with `BudgetTooSmall`. That `needed` is the least that would do, and that it pays for the whole first pair, is only tested.
 - **A `Subset` shows the right members,** by `has`, `has_index` and `indexes`.
 - **Shares are found and ranked rightly.** `share(name)` gives the contributor or team with just that name, if there is one. `ranked()` has each contributor once, by exact total from the largest down.
 - **Whole shares add up, and stay close.** There's one for each contributor and team, in the roster's order. The contributors' add up to exactly `full_score - empty_score`, and each team's is the sum of its members'. Each is less than one away from its fraction, so none has the opposite sign. If the nearest whole numbers already add up, in all and in each team, every contributor and team gets its nearest. `share(name)` finds them as it does in a report. The compiler checks that asking uses no port, so the same report and roster always give the same answer.
@@ -166,8 +171,8 @@ Some rules speak of what your functions return. Those are only proved in full if
 - That a random number in range is never refused is only tested.
 
 ## What's only tested
-- That no roster at a price of 2,000,000 or less is too large for exact shares, by a search of every shape with a model of the denominator. That `:auto` is exact whenever it may be, that `needed` is right, and that an exact `orders` depends only on the roster.
-- That in a mix of methods and failed scores, each report has the shares of an unbroken run, and a first pair is refused just when it doesn't fit.
+- That no roster at a price of 2,000,000 or less is too large for exact shares, by a search of every shape with a model of the denominator. That `:auto` is exact whenever it may be, and that an exact `orders` depends only on the roster.
+- That in a mix of methods and failed scores, each report has the shares of an unbroken run, and a limit is refused just when it's below the `needed` that's described above.
 - That each sampled share is the mean of what was added on joining. Continued runs are compared with a plain sampler, with nested teams, spent budgets, failed scores and bad random numbers, and with unbroken runs.
 - That every allowed order is equally likely, and that the shares and their errors agree with the exact values from listing every order.
 - That the default minimum finds a leader that only gains when it joins first, and that the default limit covers 1,000 pairs of 1,000 contributors.

@@ -267,8 +267,9 @@ fn Report.fits(self, roster: Roster) -> Bool {
       == weights.team_totals(roster, @shares.map(share => share.total))
 }
 
-// `max_scores` has to be `needed`, to cover the first order and its reverse, or an exact run's
-// price.
+// `max_scores` has to be `needed`, to cover an exact run's price, or the first order and its
+// reverse on top of any other scores so far. The same sampler and options aren't refused with that
+// limit.
 pub data BudgetTooSmall { needed: Int }
 
 BudgetTooSmall is Shown {
@@ -363,6 +364,25 @@ internal spec fn Sampler.has_room_for_a_pair(self) -> Bool {
   @tally.pairs > 0 or @cache.scores.size == 0 or beginnings.has_every_beginning(@cache, @roster)
 }
 
+// Says whether a run with this limit and method is sure not to be refused for its budget.
+internal spec fn Sampler.is_enough(self, limit: Int, method: Method) -> Bool {
+  if method is :exact { limit >= @roster.beginning_count() } else { @is_sure_to_accept(limit) }
+}
+
+// Says whether a sampled run with this limit gets past `check_budget`, whatever numbers it's given.
+internal spec fn Sampler.is_sure_to_accept(self, limit: Int) -> Bool {
+  opaque
+
+  scored = @cache.scores.size
+  if @tally.pairs == 0 and scored > 0 and scored != @roster.beginning_count() {
+    order = @unfinished else return false
+    missing = gains.missing_for_pair(order, @roster, @cache)
+    if missing > 0 { return limit >= scored + missing }
+  }
+
+  limit >= max(2 * @roster.size(), 1)
+}
+
 // Says whether the report has each contributor's mean gain over every allowed order, going by the
 // scores here, which are just those that the price counts.
 pub spec fn Sampler.confirms_exact(self, report: Report) -> Bool {
@@ -444,6 +464,13 @@ pub fn Sampler.run<E>(
     (fails BudgetTooSmall) == options.is_too_small_for(@roster)
   }
 
+  // What a refusal says is needed is enough for the next run.
+  claim if options.max_scores is some(limit) and (old self).is_enough(limit, options.method) {
+    never fails BudgetTooSmall
+  }
+
+  claim if fails BudgetTooSmall { needed } { @is_enough(needed, options.method) }
+
   spec no_score_failed =
     succeeds or fails BudgetTooSmall or fails TooLargeForExact or fails BadRandomNumber
   claim if (old self).has_room_for_a_pair() and no_score_failed { @has_room_for_a_pair() }
@@ -473,9 +500,7 @@ pub fn Sampler.run<E>(
 
   if choose_exact(@roster, options) is some(denominator) { return @run_exact(denominator, score) }
 
-  // An order and its reverse have only the empty and the full subset in common.
-  needed = max(2 * @roster.size(), 1)
-  if options.max_scores is some(limit) and limit < needed { fail BudgetTooSmall { needed } }
+  if options.max_scores is some(limit) { @check_budget(limit, below) }
 
   loop {
     invariant @cache.extends(old @cache) and @cache.has_every_answer()
@@ -581,6 +606,37 @@ fn Sampler.exact_report(self, totals: [i128], denominator: Int) -> Report {
   }
 }
 
+// Refuses a limit that would leave a sampled run with no pair to report, or that's below a pair's
+// subsets. What it says is needed doesn't depend on the limit, so a retry with that gets through.
+fn Sampler.check_budget(edit self, limit: Size, below: fn(Int) -> Int)
+    fails BudgetTooSmall | BadRandomNumber {
+  claim identical(self, Sampler { ..old self, unfinished: @unfinished })
+  claim if orders.are_in_range(below) { never fails BadRandomNumber }
+  claim if (old self).has_room_for_a_pair() {
+    (fails BudgetTooSmall) == (limit < max(2 * @roster.size(), 1))
+  } by {
+    beginnings.price_counts_the_beginnings(@cache, @roster)
+  }
+
+  claim if (old self).is_sure_to_accept(limit) { succeeds }
+  claim if fails BudgetTooSmall { needed } { @is_sure_to_accept(needed) }
+
+  // An order and its reverse have only the empty and the full subset in common.
+  one_pair = max(2 * @roster.size(), 1)
+  scored = @cache.scores.size
+  if scored + one_pair <= limit { return }
+
+  // With no scores or all of them, every order needs the same, so none is drawn.
+  var needed = one_pair
+  if @tally.pairs == 0 and scored > 0 and @roster.price() != scored {
+    order = @next_order(below)
+    missing = gains.missing_for_pair(order, @roster, @cache)
+    if missing > 0 { needed = scored + missing }
+  }
+
+  if limit < needed { fail BudgetTooSmall { needed } }
+}
+
 fn Sampler.has_clear_leaders(self, options: Options) -> Bool {
   // Without teams, five pairs for each contributor put each one first ten times, on average.
   min_pairs = options.min_pairs else max(5 * @roster.size(), 30)
@@ -591,18 +647,16 @@ fn Sampler.has_clear_leaders(self, options: Options) -> Bool {
 }
 
 // Counts one more order and its reverse. Returns false, and counts neither, if the budget ends
-// first. The sampler's first pair is refused instead, since there'd be nothing to report.
+// first.
 fn Sampler.sample_pair<E>(
   edit self,
   score: fn(Subset) -> Int fails E,
   below: fn(Int) -> Int,
   max_scores: Size?,
-) -> Bool fails BudgetTooSmall | BadRandomNumber | E {
-  proved require if max_scores is some(limit) { limit >= 2 * @roster.size() }
+) -> Bool fails BadRandomNumber | E {
   claim @cache.extends(old @cache) and @cache.kept_budget(old @cache, max_scores)
   claim if (old self).agrees_with(score) { @agrees_with(score) }
   claim @tally.pairs == old @tally.pairs + if succeeds and result { 1 } else { 0 }
-  claim if (old self).has_room_for_a_pair() { never fails BudgetTooSmall }
   claim if fails BadRandomNumber(_) { identical(@cache, old @cache) }
   claim if orders.are_in_range(below) { never fails BadRandomNumber }
   claim if succeeds and not result { max_scores is some(limit) and @cache.scores.size >= limit }
@@ -612,10 +666,8 @@ fn Sampler.sample_pair<E>(
     @cache.scores.size == old @cache.scores.size + cache.ask.calls.size
   } except [score]
 
-  order = @unfinished.take() else orders.draw(@roster, below)
-  @unfinished = order
+  order = @next_order(below)
   proof orders.reverse_is_allowed(@roster, order)
-  if @tally.pairs == 0 and max_scores is some(limit) { @check_pair_fits(order, limit) }
 
   forward = gains.along(order, @roster, edit @cache, max_scores, score) else return false
   backward =
@@ -625,17 +677,11 @@ fn Sampler.sample_pair<E>(
   true
 }
 
-// A limit that covers one pair may still be too small, if a failed exact run has spent some of it.
-fn Sampler.check_pair_fits(self, order: [Size], limit: Size) fails BudgetTooSmall {
-  proved require orders.is_allowed(@roster, order)
-  claim if @cache.scores.size + 2 * @roster.size() <= limit { succeeds }
-  claim if beginnings.has_every_beginning(@cache, @roster) { succeeds }
-
-  if @cache.scores.size + 2 * order.size <= limit { return }
-
-  missing = gains.missing_for_pair(order, @roster, @cache)
-  needed = @cache.scores.size + missing
-  if missing > 0 and needed > limit { fail BudgetTooSmall { needed } }
+// Returns the order whose pair is to be counted next, and only draws it if it hasn't been drawn.
+fn Sampler.next_order(edit self, below: fn(Int) -> Int) -> List<Size> fails BadRandomNumber {
+  order = @unfinished.take() else orders.draw(@roster, below)
+  @unfinished = order
+  order
 }
 
 fn Sampler.report(self, stop: Stop, options: Options) -> Report {
