@@ -44,4 +44,4 @@ The rest:
 - `auto` chooses by the roster and `max_scores` alone, whatever is cached. If it samples with `max_scores` `none`, it has no limit.
 - A whole share is the whole number nearest its fraction, with a tie going away from zero, unless a report's nearest numbers would break rule 1. Then, of the answers that keep rules 1 and 10, it gets the one that moves the fewest contributors off their nearest numbers, then the fewest teams, then leaves the contributors closest to their fractions in total, and then moves those listed first. Teams with the same members count once there, and a team of one contributor doesn't count.
 - Two rosters that differ only in where an empty team sits among the contributors, or inside which team, both fit a report, as long as the teams come in the same order.
-- A report that was built or edited so that it doesn't add up gets the same panic as a wrong roster. So does one that has teams and was saved without `team_spans`.
+- A report that was built or edited so that it doesn't add up gets the same panic as a wrong roster.

@@ -133,7 +133,7 @@ A `WholeShares` has `shares` and `teams`, in the report's order, and `share(name
 - **Each is less than one away from its fraction,** for teams too. So a share that's already whole, such as zero, never changes.
 - **A sampled report's whole shares are still estimates.** They're as uncertain as its fractions, though they show no errors, and another seed may give others. If a bill mustn't depend on the seed, check that the report says `:exact`.
 
-**Any other roster panics,** even if the amounts would have been the same, so an old report can't be billed with rearranged teams. The roster has to have the run's contributors and teams, in the same order, and the same contributors in each team. An equal one that you build afresh will do. If you build a report with teams by hand, give it `team_spans: roster.team_spans()`, or it fits no roster.
+**Any other roster panics,** even if the amounts would have been the same, so an old report can't be billed with rearranged teams. The roster has to have the run's contributors and teams, in the same order, and the same contributors in each team. An equal one that you build afresh will do. If you store a report and rebuild it by hand, store its `team_spans` too. For a report of your own, they're the roster's `team_spans()`.
 
 Asking costs little beside the run: with 100,000 contributors, it took under a tenth of a second.
 

@@ -88,9 +88,8 @@ pub data Report {
   // common denominator, which depends only on the roster.
   orders: Int,
   subsets_scored: Int,
-  // Who was in each team, from the roster's `team_spans()`. A report that has teams and leaves this
-  // out fits no roster, so it has no whole shares.
-  team_spans: List<Span> = [],
+  // Who was in each team, from the roster's `team_spans()`.
+  team_spans: List<Span>,
 }
 
 // Says whether the shares, as exact fractions, add up to the full score minus the empty score.

@@ -215,7 +215,17 @@ test "a report that's built by hand has to say who is in its teams" {
   roster = Roster.new([:team("t", [:one("a")]), :one("b")])
   Report { shares, teams, stop, empty_score, full_score, orders, subsets_scored, .. } =
     unseeded(roster, exactly, subset => runway(subset, [10, 30]))
-  by_hand = Report { shares, teams, stop, empty_score, full_score, orders, subsets_scored }
+  by_hand = Report {
+    shares,
+    teams,
+    stop,
+    empty_score,
+    full_score,
+    orders,
+    subsets_scored,
+    team_spans: [],
+  }
+
   expect is_refused(by_hand, roster)
 
   complete = Report { ..by_hand, team_spans: roster.team_spans() }
