@@ -1,7 +1,7 @@
 # Notes
 
 ## Open questions
-- Must whole shares add up? The ticket sends each share to its nearest whole number, but that can break rule 1, which it doesn't name: 100 cents split evenly among three would bill 33 + 33 + 33. For now rule 1 is kept, and they get 34, 33 and 33. Shares leave their nearest numbers only in a report where those would break rule 1. Who moves is under "The rest".
+None.
 
 ## Rules that must always hold
 They cover every method, and any mix of methods on one sampler.
@@ -25,6 +25,7 @@ The owner has settled these:
 - The budget counts both subsets scored and pairs of orders. Scores alone wouldn't do, since a small roster soon has every subset cached, and would never spend them.
 - An order doesn't count if the budget ends during its reverse. The two count together, since the standard error is measured over pairs.
 - The defaults of `min_pairs` and `max_scores` are those in README.md, with the limits that it gives: rarer gains can still fool a run, and memory still grows with the roster.
+- Whole shares must add up, which comes before the nearest number. A whole share is the whole number nearest its fraction, with a tie going away from zero, unless a report's nearest numbers would break rule 1. Then, of the answers that keep rules 1 and 10, it gets the one that moves the fewest contributors off their nearest numbers, then the fewest teams, then leaves the contributors closest to their fractions in total, and then moves those listed first. Teams with the same members count once there, and a team of one contributor doesn't count.
 - A run's report gives whole shares only for a roster with that run's contributors and teams, in the same order, and the same contributors in each team. It may have been built separately. Any other roster panics, even if the amounts would have been the same.
 - A sampled run that can't afford its sampler's first pair fails with `BudgetTooSmall` before any score. If that pair lacks some subsets, `needed` is the scores so far plus those that it lacks, however small `max_scores` was. The run may draw its order, and then keeps it for the next.
 - Otherwise, a limit below two scores for each contributor is refused, and `needed` is that many, or 1 for an empty roster. A sampler with no scores is refused without drawing a random number.
@@ -42,6 +43,5 @@ The rest:
 - An exact report's `orders` is 1 for a lone contributor or nobody. For a roster or team of k parts, it's the least common multiple of 1 to k, times the least common multiple of what its parts would have. Empty teams aren't counted as parts.
 - A roster's fractions are too large for exact shares just when an Int can't hold that number.
 - `auto` chooses by the roster and `max_scores` alone, whatever is cached. If it samples with `max_scores` `none`, it has no limit.
-- A whole share is the whole number nearest its fraction, with a tie going away from zero, unless a report's nearest numbers would break rule 1. Then, of the answers that keep rules 1 and 10, it gets the one that moves the fewest contributors off their nearest numbers, then the fewest teams, then leaves the contributors closest to their fractions in total, and then moves those listed first. Teams with the same members count once there, and a team of one contributor doesn't count.
 - Two rosters that differ only in where an empty team sits among the contributors, or inside which team, both fit a report, as long as the teams come in the same order.
 - A report that was built or edited so that it doesn't add up gets the same panic as a wrong roster.
