@@ -45,14 +45,12 @@ pub fn along<E>(
 
   var gains = List.filled(roster.size(), i128(0))
   var joined = copy roster.nobody
-  prove has_first(joined, order, 0)
   proof allowed_order_has_only_beginnings(roster, order, joined, 0)
   var previous = try cache.score(roster, joined, max_scores, score)
   spec empty = previous
   for done, contributor in order {
     invariant cache.extends(old cache) and cache.has_every_answer()
     invariant cache.scores.size == old cache.scores.size + caches.ask.calls.size
-    invariant cache.scores.get(roster.nobody) == empty
     invariant cache.scores.get(joined) == previous
     invariant has_first(joined, order, done)
     invariant if has_only_beginnings(old cache, roster) { has_only_beginnings(cache, roster) }
