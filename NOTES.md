@@ -9,39 +9,38 @@ They cover every method, and any mix of methods on one sampler.
 2. A contributor that never changes the score gets exactly zero.
 3. Every order has each contributor once, and teammates are next to each other at every level.
 4. No subset is scored twice, in all of a sampler's runs together.
-5. A run never spends more than its budget. It never scores more subsets than its limit, whether that was given or left out.
-6. A run only says that the leaders are separated if nobody else's error range reaches theirs. One that just touches reaches.
+5. A run never spends more than its budget, whether its limits were given or left out.
+6. A run only says that the leaders are separated if nobody else's error range reaches or touches theirs. Ranges touch if the space between them is at most a billionth of their two margins. `low()` and `high()` show the gap too, unless two shares are so large that `value()` is the same for both, and then their exact totals decide.
 7. A run never says that the leaders are separated before its minimum of pairs, whether that was given or left out.
 8. A report that says `exact` gives everyone precisely their mean gain over all the orders that rule 3 allows, with no rounding.
 9. An exact run is either refused before any score, or never stopped by its budget. Once it finishes, the subsets scored number exactly the roster's price.
 10. Each contributor's and each team's whole share is less than one away from its exact fraction.
-11. The same report always gives the same whole shares, whatever roster is passed. If it can't, it's refused.
-12. After `BudgetTooSmall`, running that sampler again with `max_scores` set to `needed`, and the other options the same, never fails with `BudgetTooSmall`.
+11. A report gives the same whole shares with every roster that fits it, and panics with any other. A roster fits if it has the run's contributors and teams, in the same order, and the same contributors in each team, wherever that leaves an empty team. None fits a report that was built or edited so that it doesn't add up.
+12. After `BudgetTooSmall`, running that sampler again with `max_scores` set to `needed`, and the other options the same, never fails with `BudgetTooSmall`. A limit is refused just when it's below `needed`, which doesn't depend on the limit:
+    - For an exact run, it's the roster's price, whatever is cached.
+    - If the sampler has counted no pair, and its first pair lacks some subsets, it's the scores so far plus those that the pair lacks.
+    - Otherwise it's two scores for each contributor, or 1 for an empty roster.
 
 ## Other rules
-The owner has settled these:
-- The leaders are the top `leaders` contributors, and they're clearly separated once each of their error ranges lies wholly above everyone else's. They needn't be separated from each other, and teams aren't ranked.
-- Shares that are too large for a float to tell apart can be separated by their exact totals. So where `value()` is the same for both, which takes shares of about 2^53 times their gap, `low()` and `high()` needn't show the gap. Everywhere else they do.
-- The budget counts both subsets scored and pairs of orders. Scores alone wouldn't do, since a small roster soon has every subset cached, and would never spend them.
-- An order doesn't count if the budget ends during its reverse. The two count together, since the standard error is measured over pairs.
-- The defaults of `min_pairs` and `max_scores` are those in README.md, with the limits that it gives: rarer gains can still fool a run, and memory still grows with the roster.
-- Whole shares must add up, which comes before the nearest number. A whole share is the whole number nearest its fraction, with a tie going away from zero, unless a report's nearest numbers would break rule 1. Then, of the answers that keep rules 1 and 10, it gets the one that moves the fewest contributors off their nearest numbers, then the fewest teams, then leaves the contributors closest to their fractions in total, and then moves those listed first. Teams with the same members count once there, and a team of one contributor doesn't count.
-- A run's report gives whole shares only for a roster with that run's contributors and teams, in the same order, and the same contributors in each team. It may have been built separately. Any other roster panics, even if the amounts would have been the same.
-- A sampled run that can't afford its sampler's first pair fails with `BudgetTooSmall` before any score. If that pair lacks some subsets, `needed` is the scores so far plus those that it lacks, however small `max_scores` was. The run may draw its order, and then keeps it for the next.
-- Otherwise, a limit below two scores for each contributor is refused, and `needed` is that many, or 1 for an empty roster. A sampler with no scores is refused without drawing a random number.
-
-The rest:
+Rosters:
 - Names are compared byte for byte, and a team can't have a contributor's name.
 - A roster or a team may be empty. An empty team's share is zero.
-- A call of the score function that fails gave no score, so it spends no budget, and that subset may be asked for again.
+
+Sampled runs:
+- An order doesn't count if the budget ends during its reverse, since the standard error is measured over pairs. The next run finishes that pair.
+- A call of the score function that fails spends no budget.
 - A run goes on after `max_scores` is reached for as long as its orders need only cached subsets.
-- If `leaders` is the whole roster or more, there's nobody to separate them from, and the run uses its budget.
-- Ranges count as touching if the space between them is at most a billionth of their two margins, since rounding could have made it.
+- Teams are never leaders. If `leaders` is the whole roster or more, there's nobody to separate them from, and the run uses its budget.
 - A bad random number loses only the order that was being drawn. The next run draws a new one from the start.
-- A run that's refused for its budget only draws an order if a failed exact run has scored some of the price, and no order has been drawn yet. If it's then given a bad random number, it fails with `BadRandomNumber` instead.
-- A share is printed to the nearest hundredth of its exact fraction. A tie goes away from zero, and 0.00 has no sign.
+- A run that's refused for its budget only draws an order if a failed exact run has scored some of the price, and no order has been drawn yet. It keeps that order for the next run. If it's given a bad random number, it fails with `BadRandomNumber` instead.
+
+Exact runs:
+- An exact run is refused for the first of these that applies: `TooLargeForExact` if an Int can't hold the price, `BudgetTooSmall`, and `TooLargeForExact` if an Int can't hold the report's `orders`.
 - An exact report's `orders` is 1 for a lone contributor or nobody. For a roster or team of k parts, it's the least common multiple of 1 to k, times the least common multiple of what its parts would have. Empty teams aren't counted as parts.
-- A roster's fractions are too large for exact shares just when an Int can't hold that number.
-- `auto` chooses by the roster and `max_scores` alone, whatever is cached. If it samples with `max_scores` `none`, it has no limit.
-- Two rosters that differ only in where an empty team sits among the contributors, or inside which team, both fit a report, as long as the teams come in the same order.
-- A report that was built or edited so that it doesn't add up gets the same panic as a wrong roster.
+- Empty teams and teams of one add nothing to the price.
+- An exact report is the same whatever ran before it on that sampler, and a later sampled run carries on from the sampled orders alone.
+- `auto` chooses by the roster and `max_scores` alone, whatever is cached. With `max_scores: none`, it chooses as if the limit were the default, and then has no limit. A score that fails in its exact run fails the run, and doesn't make it sample.
+
+Shares:
+- A share is printed to the nearest hundredth of its exact fraction. A tie goes away from zero, and 0.00 has no sign.
+- Where the nearest whole numbers don't add up, the whole shares are those that keep rules 1 and 10 and move the fewest contributors off their nearest numbers, then the fewest teams, then leave the contributors closest to their fractions in total, and then move those listed first. Teams with the same members count once there, and a team of one contributor doesn't count.
