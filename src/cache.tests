@@ -1,4 +1,4 @@
-data Offline {}
+import ./helpers { Offline }
 
 test "a known score is reused, even once the budget is spent" {
   roster = Roster.flat(["a", "b"])

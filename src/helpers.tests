@@ -1,6 +1,9 @@
-// Generated rosters, for the other tests.
+// What the tests in src/ and tests/ share: generated rosters, and a failure.
 
 import ./roster { Member, Roster }
+
+// What a score function fails with.
+pub data Offline {}
 
 pub type Shape = one | team(List<Shape>)
 

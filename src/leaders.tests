@@ -32,7 +32,7 @@ test "huge shares that differ by one are separated" {
 
 type Small = Int where 0 <= it <= 4
 
-test "it agrees with a search for a line between the ranges" (
+test "separation agrees with a search for a line between the ranges" (
   all: List<(i8, Small)>,
   count: Small,
 ) {
@@ -56,7 +56,7 @@ fn two_valued(pairs: Int, base: Int, raised: Int) -> Series {
   series
 }
 
-test "it agrees with exact arithmetic, however the errors were rounded" {
+test "separation agrees with exact arithmetic, however the errors were rounded" {
   var touching = 0
   for pairs in 2..=30 {
     for high in 0..=pairs {

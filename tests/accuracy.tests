@@ -3,18 +3,7 @@
 import credit { Options, Roster, Subset }
 import ../src/helpers { roster_of }
 import ./games { arbitrary_score, numbered, seeded }
-import ./listing { allowed_orders, positions }
-
-// The definition: the mean gain over every order that has each team's members adjacent.
-fn exact_share(roster: Roster, name: Str) -> F64 {
-  allowed = allowed_orders(roster)
-  total = allowed.sum(order => {
-    places = positions(roster, order, name)
-    score(order[..places[0] + places.size].sorted()) - score(order[..places[0]].sorted())
-  })
-
-  F64(total) / F64(allowed.size)
-}
+import ./listing { allowed_orders, mean_gain }
 
 fn score(indexes: [Size]) -> Int { arbitrary_score(indexes, 5) % 1_000 }
 
@@ -29,7 +18,8 @@ test "the exact share is within two standard errors about 95% of the time" {
   options = Options { max_pairs: 200, leaders: 0, range_width: 2.0 }
   reports = List.filled_by(400, seed => seeded(roster, seed, options, s => score(s.indexes())))
   for name in roster.names + roster.teams.map(team => team.name) {
-    exact = exact_share(roster, name)
+    (total, orders) = mean_gain(roster, allowed_orders(roster), name, score)
+    exact = F64(total) / F64(orders)
     hits = reports.count(report => report.share(name) is some(s) and s.low() <= exact <= s.high())
 
     // 380 are expected, give or take 4.4.

@@ -1,13 +1,7 @@
-import credit { BudgetTooSmall, Member, Options, Report, Roster, TooLargeForExact }
-import ../src/helpers { Shape, chain, finest_fractions, roster_of }
-import ./games { arbitrary_score, departments, exactly, numbered, unseeded, vote }
-import ./listing { allowed_orders, beginnings, positions, small_roster }
-
-data Offline {}
-
-fn has_share(report: Report, name: Str, numerator: i128, denominator: Int = 1) -> Bool {
-  report.share(name) is some(share) and share.total * denominator == numerator * share.orders
-}
+import credit { BudgetTooSmall, Member, Options, Roster, TooLargeForExact }
+import ../src/helpers { Offline, Shape, chain, finest_fractions, roster_of }
+import ./games { arbitrary_score, departments, exactly, has_share, numbered, unseeded, vote }
+import ./listing { allowed_orders, beginnings, mean_gain, small_roster }
 
 fn compare_with_every_order(roster: Roster, seed: Int) {
   var scored = List<List<Size>>()
@@ -25,14 +19,8 @@ fn compare_with_every_order(roster: Roster, seed: Int) {
   expect report.empty_score == arbitrary_score([], seed)
   expect report.full_score == arbitrary_score(allowed[0].sorted(), seed)
   for name in roster.names + roster.teams.map(team => team.name) {
-    gains = allowed.sum(order => {
-      places = positions(roster, order, name)
-      first = places.first() else return i128(0)
-      i128(arbitrary_score(order[..first + places.size].sorted(), seed))
-        - arbitrary_score(order[..first].sorted(), seed)
-    })
-
-    expect has_share(report, name, gains, allowed.size)
+    (total, orders) = mean_gain(roster, allowed, name, indexes => arbitrary_score(indexes, seed))
+    expect has_share(report, name, total, orders)
     share = report.share(name) else never
     expect (share.orders, share.standard_error, share.margin) == (report.orders, 0.0, 0.0)
   }
@@ -42,7 +30,7 @@ test "an exact share is the mean gain over every allowed order" (shapes: List<Sh
   compare_with_every_order(small_roster(shapes), seed)
 }
 
-test "that holds with uneven teams, and with none" {
+test "exact shares are the mean gains with uneven teams, and with no teams" {
   uneven: List<Shape> = [chain(2, 2), :team([]), :team([:one, :team([:one]), chain(2, 1)]), :one]
   compare_with_every_order(roster_of(uneven), 1)
   compare_with_every_order(roster_of(List.filled(7, Shape.one)), 1)
@@ -64,7 +52,7 @@ test "64 contributors in teams of four take 14,800 scores" {
   expect has_share(report, "d0", 4) and has_share(report, "d3", 100, 3)
 }
 
-test "twenty contributors can have the widest scores" {
+test "the exact shares of twenty contributors can have the widest scores" {
   set_time_limit(120s)
   report = unseeded(numbered(20), exactly, subset => {
     if subset.size() == 20 { Int.max_value() } else { Int.min_value() }
@@ -76,7 +64,7 @@ test "twenty contributors can have the widest scores" {
   }
 }
 
-test "so can the finest fractions that the default budget pays for" {
+test "the finest fractions that the default budget pays for can have the widest scores" {
   set_time_limit(120s)
   roster = roster_of(finest_fractions())
   last = roster.size() - 1

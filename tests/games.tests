@@ -1,4 +1,4 @@
-// Rosters and score functions for the other tests.
+// Rosters, score functions and single runs, for the other tests.
 
 import credit { Member, Options, Report, Roster, Subset }
 import random
@@ -29,6 +29,9 @@ pub fn arbitrary_score(indexes: [Size], seed: Int) -> Int {
   for index in indexes { state = random.stream(state.next(), index) }
   Int.wrap(state.next())
 }
+
+// One such score, for a test that doesn't vary it.
+pub fn patternless(subset: Subset) -> Int { arbitrary_score(subset.indexes(), 7) }
 
 // Contributor i adds `step * i`, and every subset has up to 100 of noise either way.
 pub fn noisy_ladder(subset: Subset, step: Int, seed: Int) -> Int {
@@ -66,4 +69,9 @@ pub fn unseeded(roster: Roster, options: Options, score: fn(Subset) -> Int) -> R
 pub fn seeded(roster: Roster, seed: Int, options: Options, score: fn(Subset) -> Int) -> Report {
   var rng = random.new(seed)
   credit.estimate(roster, score, n => rng.below(n), options)
+}
+
+// Says whether the named share is exactly `numerator / denominator`.
+pub fn has_share(report: Report, name: Str, numerator: i128, denominator: Int = 1) -> Bool {
+  report.share(name) is some(share) and share.total * denominator == numerator * share.orders
 }

@@ -34,8 +34,25 @@ pub fn allowed_orders(roster: Roster) -> List<List<Size>> {
   }))
 }
 
+// The mean of what a contributor or a team adds on joining, over the `allowed` orders, as a
+// numerator and a denominator. `score` is given a subset's indexes, in ascending order.
+pub fn mean_gain(
+  roster: Roster,
+  allowed: [List<Size>],
+  name: Str,
+  score: fn([Size]) -> Int,
+) -> (i128, Int) {
+  total = allowed.sum(order => {
+    places = positions(roster, order, name)
+    first = places.first() else return i128(0)
+    i128(score(order[..first + places.size].sorted())) - score(order[..first].sorted())
+  })
+
+  (total, allowed.size)
+}
+
 // The positions in an order of a contributor, or of a team's members.
-pub fn positions(roster: Roster, order: [Size], name: Str) -> List<Int> {
+fn positions(roster: Roster, order: [Size], name: Str) -> List<Int> {
   List.filled_by(order.size, at => at).filter(at => roster.names[order[at]].starts_with(name))
 }
 

@@ -18,12 +18,12 @@ test "a default run finds a leader that only gains when it joins first" {
   expect report.stop == :separated and report.orders == 1_844
 }
 
-test "no default run calls that leader's rival separated" {
+test "no default run separates the rival of a leader that only gains when it joins first" {
   report = seeded(numbered(100), each(1..=100), Options {}, hidden_leader)
   expect report.stop != :separated or report.ranked()[0].name == "c1"
 }
 
-test "a minimum that's given is used, even if it's too few to find that leader" {
+test "a minimum that's given is used, even if it's too few to find a hidden leader" {
   report = seeded(numbered(100), 3, Options { min_pairs: 30 }, hidden_leader)
   expect report.stop == :separated and report.orders == 60 and report.ranked()[0].name == "c0"
 }
@@ -80,10 +80,13 @@ test "the pairs of all a sampler's runs count toward the minimum" {
 }
 
 type Pairs = Int where 1 <= it <= 80
-data Run { min_pairs: u8?, max_pairs: Pairs }
-type Runs = List<Run> where it.size <= 4
+data PairLimits { min_pairs: u8?, max_pairs: Pairs }
+type SomePairLimits = List<PairLimits> where it.size <= 4
 
-test "each run stops just at its own minimum or budget" (shapes: List<Shape>, runs: Runs) {
+test "each run stops just at its own minimum or budget" (
+  shapes: List<Shape>,
+  runs: SomePairLimits,
+) {
   roster = roster_of([Shape.one, :one] + shapes)
   var sampler = Sampler.new(roster), rng = random.new(1), pairs = 0
   for run in runs {

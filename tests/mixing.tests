@@ -1,12 +1,10 @@
-// Runs of different methods on one sampler.
+// MixedRuns of different methods on one sampler.
 
 import credit { BudgetTooSmall, Method, Options, Report, Roster, Sampler, Stop, Subset }
 import random
-import ../src/helpers { Shape }
-import ./games { arbitrary_score, exactly, numbered, seeded, unseeded, vote }
+import ../src/helpers { Offline, Shape }
+import ./games { exactly, numbered, patternless, seeded, unseeded, vote }
 import ./listing { beginnings, small_roster }
-
-data Offline {}
 
 // A sampler, with its random numbers and the subsets that it has been given scores for.
 data Session { sampler: Sampler, rng: random.Rng = random.new(1), scored: Set<List<Size>> = Set() }
@@ -136,7 +134,7 @@ test "a new sampler needs two scores for each contributor, and draws nothing to 
   expect session.outcome(Options { max_scores: 12 }) == (:scores_spent, 2, 12)
 }
 
-test "so does one whose exact run finished" {
+test "after a finished exact run, sampling needs two scores each, and draws nothing to say so" {
   var session = Session { sampler: Sampler.new(numbered(6)) }
   _ = session.run(exactly, headcount)
   expect session.sampler.run(_ => panic("scored"), _ => panic("drew"), Options {
@@ -147,14 +145,22 @@ test "so does one whose exact run finished" {
   expect (report.stop, report.orders, report.subsets_scored) == (:pairs_spent, 2_000, 64)
 }
 
-type Few = Int where 0 <= it <= 20
+type UpToTwenty = Int where 0 <= it <= 20
 type Budget = Int where 0 <= it <= 70
-data Run { method: Method, max_scores: Budget?, spare_pairs: Few, good_calls: Few? }
-type Runs = List<Run> where it.size <= 8
 
-fn worth(subset: Subset) -> Int { arbitrary_score(subset.indexes(), 7) }
+data MixedRun {
+  method: Method,
+  max_scores: Budget?,
+  spare_pairs: UpToTwenty,
+  good_calls: UpToTwenty?,
+}
 
-test "in any mix of runs, each report is that of a new sampler" (shapes: List<Shape>, runs: Runs) {
+type MixedRuns = List<MixedRun> where it.size <= 8
+
+test "in any mix of runs, each report is that of a new sampler" (
+  shapes: List<Shape>,
+  runs: MixedRuns,
+) {
   roster = small_roster(shapes + List.filled(3, Shape.one))
   price = try roster.price()
   var session = Session { sampler: Sampler.new(roster) }
@@ -167,7 +173,7 @@ test "in any mix of runs, each report is that of a new sampler" (shapes: List<Sh
 
     can_pay = price <= (run.max_scores else price)
     earlier = session.scored.size
-    report = session.run(options, worth, run.good_calls) catch failure {
+    report = session.run(options, patternless, run.good_calls) catch failure {
       if failure is Offline(_) { continue }
       expect failure is BudgetTooSmall { needed } and needed > try run.max_scores
       expect not can_pay and session.scored.size == earlier
@@ -176,9 +182,9 @@ test "in any mix of runs, each report is that of a new sampler" (shapes: List<Sh
 
     expect report.subsets_scored == session.scored.size
     if run.method is not :sampled and can_pay {
-      expect report == unseeded(roster, exactly, worth) and report.subsets_scored == price
+      expect report == unseeded(roster, exactly, patternless) and report.subsets_scored == price
     } else {
-      unbroken = seeded(roster, 1, Options { max_pairs: report.orders / 2 }, worth)
+      unbroken = seeded(roster, 1, Options { max_pairs: report.orders / 2 }, patternless)
       expect run.method is not :exact and report.stop is not :exact
       expect report.shares == unbroken.shares and report.teams == unbroken.teams
     }
@@ -188,7 +194,7 @@ test "in any mix of runs, each report is that of a new sampler" (shapes: List<Sh
 // The subsets of the first order that a session draws, and of its reverse.
 fn first_pair(roster: Roster) -> Set<List<Size>> {
   var session = Session { sampler: Sampler.new(roster) }
-  _ = session.run(Options { max_pairs: 1 }, worth)
+  _ = session.run(Options { max_pairs: 1 }, patternless)
   session.scored
 }
 
@@ -203,11 +209,11 @@ fn Session.least_limit(self, roster: Roster, method: Method) -> Int {
 test "after any runs, a limit is refused just if it's too small, and told one that's enough" (
   shapes: List<Shape>,
   exact_answers: Budget,
-  runs: Runs,
+  runs: MixedRuns,
 ) {
   roster = small_roster(shapes)
   var session = Session { sampler: Sampler.new(roster) }
-  _ = session.run(exactly, worth, exact_answers) catch Offline(_) {}
+  _ = session.run(exactly, patternless, exact_answers) catch Offline(_) {}
 
   for run in runs {
     options = Options { method: run.method, max_pairs: 1 + run.spare_pairs }
@@ -215,12 +221,12 @@ test "after any runs, a limit is refused just if it's too small, and told one th
     for limit in [0, least / 2, least - 1] {
       var retrying = copy session
       expect retrying.needed(Options { ..options, max_scores: limit }) == least
-      _ = retrying.run(Options { ..options, max_scores: least }, worth)
+      _ = retrying.run(Options { ..options, max_scores: least }, patternless)
     }
 
     _ = session.run(
       Options { ..options, max_scores: run.max_scores },
-      worth,
+      patternless,
       run.good_calls,
     ) catch failure {
       if failure is not Offline(_) { expect run.max_scores is some(limit) and limit < least }

@@ -3,16 +3,21 @@
 
 import credit { BadRandomNumber, BudgetTooSmall, Member, Options, Roster, Sampler, Stop }
 import random
-import ../src/helpers { Shape, members_of }
+import ../src/helpers { Offline, Shape, members_of }
 
-type Few = Int where 0 <= it <= 12
+type UpToTwelve = Int where 0 <= it <= 12
 
 // One run, whose budgets may be below the last one's. A fault comes after that many good calls.
-data Run { spare_scores: u8?, spare_pairs: Few, fault: Fault }
-type Fault = nothing | tiny_budget | failed_score(Few) | low_number(Few) | high_number(Few)
-type Ending = stopped(Stop) | refused | failed_score | bad_number
+data FaultyRun { spare_scores: u8?, spare_pairs: UpToTwelve, fault: Fault }
 
-data Offline {}
+type Fault =
+  | nothing
+  | tiny_budget
+  | failed_score(UpToTwelve)
+  | low_number(UpToTwelve)
+  | high_number(UpToTwelve)
+
+type Ending = stopped(Stop) | refused | failed_score | bad_number
 
 // The caller's side of the runs.
 data Caller {
@@ -22,7 +27,7 @@ data Caller {
   scored: List<List<Text>> = [],
 }
 
-fn worth(names: [Text]) -> Int {
+fn hashed_score(names: [Text]) -> Int {
   var hash = 17
   for byte in names.join(",").bytes { hash = (hash ^ Int(byte)) *% 1_099_511_628_211 }
   hash
@@ -31,7 +36,7 @@ fn worth(names: [Text]) -> Int {
 fn Caller.score(edit self, names: [Text]) -> Int {
   if @fault is :failed_score(good_calls) and @is_due(good_calls) { fail Offline {} }
   @scored.push(names)
-  worth(names)
+  hashed_score(names)
 }
 
 fn Caller.below(edit self, limit: Int) -> Int {
@@ -97,12 +102,12 @@ fn Model.total(self, name: Str) -> i128 {
   @counted.sum(order => {
     first = order.find_where(other => other.starts_with(name)) else return i128(0)
     size = order.count(other => other.starts_with(name))
-    i128(worth(order[..first + size].sorted())) - worth(order[..first].sorted())
+    i128(hashed_score(order[..first + size].sorted())) - hashed_score(order[..first].sorted())
   })
 }
 
 // Makes the runs on both samplers, and returns how they ended.
-fn compare(shapes: [Shape], seed: Int, runs: [Run]) -> List<Ending> {
+fn compare(shapes: [Shape], seed: Int, runs: [FaultyRun]) -> List<Ending> {
   members = members_of(shapes, "/")
   roster = Roster.new(members)
   var sampler = Sampler.new(roster), caller = Caller { rng: random.new(seed) }
@@ -130,7 +135,8 @@ fn compare(shapes: [Shape], seed: Int, runs: [Run]) -> List<Ending> {
       report =
         sampler.run(subset => caller.score(subset.names().sorted()), n => dealer.below(n), options)
       expect report.orders == model.counted.size and report.subsets_scored == caller.scored.size
-      expect report.empty_score == worth([]) and report.full_score == worth(roster.names.sorted())
+      expect report.empty_score == hashed_score([])
+        and report.full_score == hashed_score(roster.names.sorted())
       for share in report.shares + report.teams { expect share.total == model.total(share.name) }
       Ending.stopped(report.stop)
     } catch failure {
@@ -150,9 +156,13 @@ fn compare(shapes: [Shape], seed: Int, runs: [Run]) -> List<Ending> {
   endings
 }
 
-type Runs = List<Run> where it.size <= 8
+type FaultyRuns = List<FaultyRun> where it.size <= 8
 
-test "continued runs agree with a plain sampler" (shapes: List<Shape>, seed: Int, runs: Runs) {
+test "continued runs agree with a plain sampler" (
+  shapes: List<Shape>,
+  seed: Int,
+  runs: FaultyRuns,
+) {
   _ = compare(shapes, seed, runs)
 }
 
@@ -161,13 +171,13 @@ test "a large roster with teams goes on after every kind of ending" {
   squad = Shape.team(List.filled(21, Shape.one))
   division = Shape.team([squad, :one, squad, :team([])])
   endings = compare([:one, division, division, :one, division], 1, [
-    Run { spare_scores: none, spare_pairs: 0, fault: :high_number(12) },
-    Run { spare_scores: none, spare_pairs: 0, fault: :failed_score(12) },
-    Run { spare_scores: 200, spare_pairs: 2, fault: :nothing },
-    Run { spare_scores: none, spare_pairs: 2, fault: :tiny_budget },
-    Run { spare_scores: 0, spare_pairs: 2, fault: :nothing },
-    Run { spare_scores: none, spare_pairs: 2, fault: :low_number(5) },
-    Run { spare_scores: none, spare_pairs: 2, fault: :nothing },
+    FaultyRun { spare_scores: none, spare_pairs: 0, fault: :high_number(12) },
+    FaultyRun { spare_scores: none, spare_pairs: 0, fault: :failed_score(12) },
+    FaultyRun { spare_scores: 200, spare_pairs: 2, fault: :nothing },
+    FaultyRun { spare_scores: none, spare_pairs: 2, fault: :tiny_budget },
+    FaultyRun { spare_scores: 0, spare_pairs: 2, fault: :nothing },
+    FaultyRun { spare_scores: none, spare_pairs: 2, fault: :low_number(5) },
+    FaultyRun { spare_scores: none, spare_pairs: 2, fault: :nothing },
   ])
 
   expect endings == [

@@ -1,25 +1,21 @@
 import credit { BadRandomNumber, Options, Sampler, Subset }
 import random
-import ../src/helpers { roster_of }
-import ./games { arbitrary_score, noisy_ladder, numbered, seeded }
-
-data Offline {}
+import ../src/helpers { Offline, roster_of }
+import ./games { arbitrary_score, noisy_ladder, numbered, patternless, seeded }
 
 const whole_run = Options { max_pairs: 12 }
-
-fn score(subset: Subset) -> Int { arbitrary_score(subset.indexes(), 7) }
 
 test "raising the budget a score at a time gives the same as one run" {
   var sampler = Sampler.new(numbered(6)), rng = random.new(1)
   for limit in 12..=64 {
     options = Options { ..whole_run, max_scores: limit }
-    report = sampler.run(score, n => rng.below(n), options)
-    expect report == seeded(numbered(6), 1, options, score)
+    report = sampler.run(patternless, n => rng.below(n), options)
+    expect report == seeded(numbered(6), 1, options, patternless)
   }
 }
 
 test "a failed score loses no work, and repeats none" {
-  expected = seeded(numbered(5), 1, whole_run, score)
+  expected = seeded(numbered(5), 1, whole_run, patternless)
   failing_call = each(0..expected.subsets_scored)
 
   var sampler = Sampler.new(numbered(5)), rng = random.new(1), scored = 0
@@ -27,7 +23,7 @@ test "a failed score loses no work, and repeats none" {
     subset => {
       if scored == failing_call { fail Offline {} }
       scored += 1
-      score(subset)
+      patternless(subset)
     },
     n => rng.below(n),
     whole_run,
@@ -36,7 +32,7 @@ test "a failed score loses no work, and repeats none" {
   report = sampler.run(
     subset => {
       scored += 1
-      score(subset)
+      patternless(subset)
     },
     n => rng.below(n),
     whole_run,
@@ -46,7 +42,7 @@ test "a failed score loses no work, and repeats none" {
 
 test "a budget that's already spent returns what's known" {
   var sampler = Sampler.new(numbered(6)), rng = random.new(1)
-  first = sampler.run(score, n => rng.below(n), whole_run)
+  first = sampler.run(patternless, n => rng.below(n), whole_run)
   again = sampler.run(_ => panic("scored"), _ => panic("drew"), Options { max_pairs: 1 })
   expect again == first
 }
@@ -57,7 +53,7 @@ test "a bad random number loses only the order that was being drawn" {
   bad_call = each(0..numbers_per_order * whole_run.max_pairs)
 
   var sampler = Sampler.new(roster), call = -1
-  expect sampler.run(score, n => {
+  expect sampler.run(patternless, n => {
     call += 1
     if call == bad_call { n } else { number_at(call, n) }
   }, whole_run) fails BadRandomNumber { .. }
@@ -73,7 +69,7 @@ fn number_at(call: Int, limit: Int) -> Int { arbitrary_score([], call).floor_mod
 
 fn run_from(edit sampler: Sampler, first_call: Int) -> credit.Report {
   var call = first_call - 1
-  sampler.run(score, n => {
+  sampler.run(patternless, n => {
     call += 1
     number_at(call, n)
   }, whole_run)

@@ -89,13 +89,16 @@ test "whole shares are the best of the roundings that add up" (seed: Int) {
   }
 }
 
-test "so are those of exact shares of any size" (shapes: List<Shape>, seed: Int) {
+test "exact shares of any size get the best of the roundings" (shapes: List<Shape>, seed: Int) {
   roster = small_roster(shapes)
   report = seeded(roster, seed, exactly, subset => arbitrary_score(subset.indexes(), seed))
   expect checked_amounts(report, roster) == best_of_every_rounding(report)
 }
 
-test "any roster's add up, and bill an idle contributor nothing" (shapes: List<Shape>, seed: Int) {
+test "whole shares add up for any roster, and bill an idle contributor nothing" (
+  shapes: List<Shape>,
+  seed: Int,
+) {
   roster = roster_of(shapes + [Shape.one])
   idle = seed.floor_mod(roster.size())
   report = seeded(roster, seed, Options { max_pairs: 3 }, subset => {

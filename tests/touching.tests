@@ -1,20 +1,16 @@
 // Error ranges that just touch, where rounding mustn't decide whether the leader is separated.
 
-import credit { Options, Report, Roster, Subset }
+import credit { Options, Report, Roster }
+import ./games { vote }
 
 const options = Options { min_pairs: 0, max_pairs: 50 }
 
 // a, b and c have 1, 1 and 2 votes, and three votes win a point. Each also adds `base` by joining.
-fn vote(subset: Subset, base: Int) -> Int {
-  votes = subset.size() + if subset.has("c") { 1 } else { 0 }
-  base * subset.size() + if votes >= 3 { 1 } else { 0 }
-}
-
 fn run_vote(seed: Int, base: Int, limits: Options) -> Report {
   var state = seed
   credit.estimate(
     Roster.flat(["a", "b", "c"]),
-    subset => vote(subset, base),
+    subset => base * subset.size() + vote(subset, [1, 1, 2], 3, 1),
     n => {
       state = state * 48271 % 2147483647
       state % n

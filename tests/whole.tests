@@ -5,18 +5,13 @@ import random
 import runtime
 import sim
 import tasks
-import ./games { arbitrary_score, exactly, numbered, runway, seeded, unseeded }
+import ./games { arbitrary_score, exactly, has_share, numbered, runway, seeded, unseeded }
 
 fn exact_whole(roster: Roster, score: fn(Subset) -> Int) -> WholeShares {
   unseeded(roster, exactly, score).whole_shares(roster)
 }
 
 fn amounts(whole: WholeShares) -> List<i128> { whole.shares.map(share => share.amount) }
-
-fn has_fractions(report: Report, numerators: [Int], denominator: Int) -> Bool {
-  report.shares.map(share => share.total * denominator)
-    == numerators.map(numerator => i128(numerator) * report.orders)
-}
 
 fn first_alone(subset: Subset, alone: Int, otherwise: Int) -> Int {
   if subset.indexes() == [0] { alone } else { otherwise }
@@ -25,7 +20,10 @@ fn first_alone(subset: Subset, alone: Int, otherwise: Int) -> Int {
 test "a runway's shares go to their nearest whole numbers" {
   roster = Roster.flat(["a", "b", "c", "d"])
   report = unseeded(roster, exactly, subset => runway(subset, [1_001, 2_001, 3_002, 5_000]))
-  expect has_fractions(report, [3_003, 7_003, 13_009, 36_985], 12)
+  for at, twelfths in [3_003, 7_003, 13_009, 36_985] {
+    expect has_share(report, roster.names[at], twelfths, 12)
+  }
+
   expect amounts(report.whole_shares(roster)) == [250, 584, 1_084, 3_082]
 }
 
@@ -37,7 +35,9 @@ test "nested teams get whole shares too" {
   ])
 
   report = unseeded(roster, exactly, subset => runway(subset, [20, 90, 70, 80, 40, 60]))
-  expect has_fractions(report, [20, 155, 65, 140, 40, 120], 6)
+  for at, sixths in [20, 155, 65, 140, 40, 120] {
+    expect has_share(report, roster.names[at], sixths, 6)
+  }
 
   whole = report.whole_shares(roster)
   expect amounts(whole) == [3, 26, 11, 23, 7, 20]
@@ -45,9 +45,9 @@ test "nested teams get whole shares too" {
   expect whole.share("inner") == WholeShare { name: "inner", amount: 37 }
 }
 
-test "a tie goes away from zero" {
+test "a whole share takes a tie away from zero" {
   report = unseeded(numbered(2), exactly, subset => first_alone(subset, 105, 100))
-  expect has_fractions(report, [5, -5], 2)
+  expect has_share(report, "c0", 5, 2) and has_share(report, "c1", -5, 2)
   expect amounts(report.whole_shares(numbered(2))) == [3, -3]
 }
 
@@ -130,7 +130,7 @@ test "a roster whose team has other members is refused, though its sums fit" {
   expect is_refused(report, rearranged)
 }
 
-test "so is one whose inner team has other members" {
+test "a roster whose inner team has other members is refused, though its sums fit" {
   roster = Roster.new([:team("all", [:team("t", [:one("a"), :one("b")]), :one("c"), :one("d")])])
   report = unseeded(roster, exactly, two_halves)
   whole = report.whole_shares(roster)
@@ -203,7 +203,7 @@ test "a roster gets the report's whole shares if its teams match, and is refused
   }
 }
 
-test "it doesn't matter where an empty team is listed among the contributors" {
+test "a roster fits a report wherever an empty team is listed among the contributors" {
   roster = Roster.new([:team("idle", []), :one("a"), :one("b")])
   moved = Roster.new([:one("a"), :team("idle", []), :one("b")])
   report = unseeded(roster, exactly, subset => runway(subset, [1, 1]))
