@@ -1,4 +1,6 @@
-import credit { BudgetTooSmall, Options }
+// Which method `:auto` chooses.
+
+import credit { Options }
 import ./games { departments, exactly, highest_member, numbered, seeded, steady_gain, unseeded }
 
 test "auto is exact if the budget covers the price" {
@@ -29,9 +31,4 @@ test "with no limit, auto's sampling has none" {
   set_time_limit(120s)
   report = seeded(numbered(1_100), 1, Options { method: :auto, max_scores: none }, steady_gain)
   expect report.stop == :pairs_spent and report.subsets_scored > 2_000_000
-}
-
-test "auto is only refused as a sampled run would be" {
-  options = Options { method: :auto, max_scores: 7 }
-  expect unseeded(numbered(4), options, _ => panic("scored")) fails BudgetTooSmall { needed: 8 }
 }

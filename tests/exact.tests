@@ -1,5 +1,7 @@
-import credit { BudgetTooSmall, Member, Options, Roster, TooLargeForExact }
-import ../src/helpers { Offline, Shape, chain, finest_fractions, roster_of }
+// Exact shares, against a list of every order and on games whose answers are known.
+
+import credit { Member, Roster }
+import ../src/helpers { Shape, chain, finest_fractions, roster_of }
 import ./games { arbitrary_score, departments, exactly, has_share, numbered, unseeded, vote }
 import ./listing { allowed_orders, beginnings, mean_gain, small_roster }
 
@@ -75,25 +77,6 @@ test "the finest fractions that the default budget pays for can have the widest 
   expect last >= 64 and report.subsets_scored == 1_900_484
   expect "{report.ranked()[last]}" == "/1/18/: -18446744073709551615.00 ± 0.00"
   expect has_share(report, "/0/", 0) and has_share(report, "/1/", -i128(u64.max_value()))
-}
-
-test "a price over the budget is refused, before fractions that are too large" {
-  size = each(21, 43, 62)
-  expect unseeded(numbered(size), exactly, _ => panic("scored")) fails BudgetTooSmall { needed }
-    and needed == 1 << size
-}
-
-test "a roster with no price is too large for any budget" {
-  options = Options { ..exactly, max_scores: each(none, 0, 2_000_000) }
-  roster = numbered(each(63, 10_000))
-  expect unseeded(roster, options, _ => panic("scored")) fails TooLargeForExact {}
-  expect "{TooLargeForExact {}}" == "the roster is too large for exact shares"
-}
-
-test "with no limit, a run starts unless its fractions are too large" {
-  options = Options { ..exactly, max_scores: none }
-  expect unseeded(numbered(each(43, 62)), options, _ => panic("scored")) fails TooLargeForExact {}
-  expect credit.estimate(numbered(42), _ => fail Offline {}, _ => 0, options) fails Offline {}
 }
 
 test "an empty roster has no shares, and takes one score" {

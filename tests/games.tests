@@ -44,6 +44,10 @@ pub fn vote(subset: Subset, votes: [Int], quota: Int, prize: Int) -> Int {
   if subset.indexes().sum(index => votes[index]) >= quota { prize } else { 0 }
 }
 
+pub fn six_votes(subset: Subset) -> Int { vote(subset, [4, 4, 4, 2, 2, 1], 12, 60) }
+
+pub fn headcount(subset: Subset) -> Int { subset.size() }
+
 // The largest need among a subset's members, or 0 for nobody.
 pub fn runway(subset: Subset, needs: [Int]) -> Int {
   subset.indexes().map(index => needs[index]).max() else 0
@@ -60,6 +64,11 @@ pub fn steady_gain(subset: Subset) -> Int {
 }
 
 pub const exactly = Options { method: :exact }
+
+// A budget that usually ends partway through an order.
+pub fn ending_partway(roster: Roster, spare: u8) -> Options {
+  Options { max_scores: 2 * roster.size() + 1 + spare, max_pairs: 10 }
+}
 
 // A run that mustn't draw a random number.
 pub fn unseeded(roster: Roster, options: Options, score: fn(Subset) -> Int) -> Report {

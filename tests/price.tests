@@ -1,3 +1,5 @@
+// How many subsets an exact run scores.
+
 import credit { Member, Roster }
 import ../src/helpers { Shape, roster_of }
 import ./games { campaigns, departments, numbered }

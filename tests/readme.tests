@@ -1,6 +1,6 @@
 // The shop and the taxi in README.md.
 
-import credit { BudgetTooSmall, Options, Roster, Subset }
+import credit { Options, Roster, Subset }
 import random
 import ./games { exactly, runway, seeded, unseeded }
 
@@ -30,9 +30,6 @@ test "the shop's exact shares take 16 scores" {
   expect unseeded(roster, Options { ..exactly, max_pairs: 1 }, output) == report
   expect unseeded(roster, Options { ..exactly, min_pairs: 0, leaders: 2 }, output) == report
   expect unseeded(roster, Options { ..exactly, max_scores: 16 }, output) == report
-
-  too_few = Options { ..exactly, max_scores: 15 }
-  expect unseeded(roster, too_few, _ => panic("scored")) fails BudgetTooSmall { needed: 16 }
 }
 
 test "the shop's whole shares are its exact ones" {

@@ -1,3 +1,5 @@
+// Sampled runs that carry on after a spent budget or a failure.
+
 import credit { BadRandomNumber, Options, Sampler, Subset }
 import random
 import ../src/helpers { Offline, roster_of }

@@ -1,3 +1,5 @@
+// When a run stops because its leaders are separated, and when it goes on.
+
 import credit { Options }
 import ./games { noisy_ladder, numbered, seeded }
 

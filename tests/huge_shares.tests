@@ -1,4 +1,4 @@
-// Shares that are exact as fractions, and large enough for floats to blur.
+// Shares that are large enough for floats to blur, or for an Int to overflow.
 
 import credit { Options, Share }
 import ./games { numbered, seeded }
@@ -19,4 +19,12 @@ test "a steady gain that fits in a float is the share's value, and is in its ran
 test "a steady gain is printed exactly, even if it doesn't fit in a float" {
   gain = each((1 << 53) + 1, (1 << 60) + 1, Int.max_value(), Int.min_value() + 1)
   expect "{steady(gain)}" == "c0: {gain}.00 ± 0.00"
+}
+
+test "the widest scores don't overflow" {
+  report = seeded(numbered(3), 1, Options {}, subset => {
+    if subset.size() % 2 == 0 { Int.min_value() } else { Int.max_value() }
+  })
+
+  expect report.shares.sum(share => share.total) == i128(u64.max_value()) * report.orders
 }

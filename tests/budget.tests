@@ -1,8 +1,32 @@
-// The limit on the subsets that a run scores, when `max_scores` is left out.
+// How far a run gets on its budget, with `max_scores` given or left out.
 
-import credit { BudgetTooSmall, Options, Sampler }
+import credit { Options, Sampler }
 import random
-import ./games { numbered, seeded, steady_gain }
+import ../src/helpers { Shape, roster_of }
+import ./games { arbitrary_score, ending_partway, numbered, seeded, steady_gain }
+
+test "no subset is scored twice, or over budget" (shapes: List<Shape>, seed: Int, spare: u8) {
+  roster = roster_of(shapes)
+  options = ending_partway(roster, spare)
+  var scored = Set<List<Text>>()
+  report = seeded(roster, seed, options, subset => {
+    is_new = scored.add(subset.names())
+    expect is_new
+    arbitrary_score(subset.indexes(), seed)
+  })
+
+  limit = try options.max_scores
+  expect scored.size == report.subsets_scored
+  expect scored.size <= limit and report.orders <= 2 * options.max_pairs
+  if report.stop is :scores_spent { expect scored.size == limit }
+  if report.stop is :pairs_spent { expect report.orders == 2 * options.max_pairs }
+}
+
+test "an order doesn't count until its reverse is complete" {
+  // With 40 contributors and this seed, the second pair takes 78 more scores than the first's 80.
+  expect seeded(numbered(40), 1, Options { max_scores: 157 }, _ => 0).orders == 2
+  expect seeded(numbered(40), 1, Options { max_scores: 158 }, _ => 0).orders == 4
+}
 
 test "a default run stops at 2,000,000 subsets, and goes on if the limit is lifted" {
   set_time_limit(120s)
@@ -34,14 +58,6 @@ test "the default limit doesn't cut short 1,000 pairs of 1,000 contributors" {
   set_time_limit(120s)
   report = seeded(numbered(1_000), 1, Options {}, steady_gain)
   expect report.stop == :pairs_spent and report.orders == 2_000
-}
-
-test "a roster whose first pair is over the default limit is refused" {
-  set_time_limit(120s)
-  roster = numbered(1_000_001)
-  expect seeded(roster, 1, Options {}, _ => panic("scored")) fails BudgetTooSmall {
-    needed: 2_000_002,
-  }
 }
 
 test "500 contributors need a larger limit too, to reach their minimum of pairs" {
