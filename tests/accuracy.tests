@@ -47,6 +47,19 @@ test "reversing makes one pair exact, if contributors only interact in twos" (se
   expect report.shares.map(share => share.value()) == [7.5, 0.0, -2.5]
 }
 
+test "after one pair the error ranges are infinite, and there are still whole shares" {
+  roster = Roster.new([:team("t", [:one("a")]), :one("b")])
+  report = seeded(roster, 1, Options { max_pairs: 1 }, s => if s.size() == 2 { 5 } else { 0 })
+  expect (report.stop, report.orders, report.subsets_scored) == (:pairs_spent, 2, 4)
+
+  first = report.shares[0]
+  expect "{first}" == "a: 2.50 ± Infinity"
+  expect first.low() == -F64.infinity() and first.high() == F64.infinity()
+
+  whole = report.whole_shares(roster)
+  expect (whole.shares + whole.teams).map(share => "{share}") == ["a: 2", "b: 3", "t: 2"]
+}
+
 // Looking after every pair gives luck many chances, and here whatever one of the two gains, the
 // other loses.
 test "with the default options, two equal leaders are seldom told apart" {

@@ -1,6 +1,9 @@
 // The runs that are refused before any score, and what they say is needed.
 
-import credit { BudgetTooSmall, Method, Options, Roster, Sampler, Stop, TooLargeForExact }
+import credit {
+  BadRandomNumber, BudgetTooSmall, Method, Options, Roster, Sampler, Stop, TooLargeForExact,
+}
+import random
 import ../src/helpers { Offline, Shape }
 import ./games { exactly, headcount, numbered, patternless, seeded, six_votes, unseeded }
 import ./listing { beginnings, small_roster }
@@ -77,6 +80,22 @@ test "a price over the budget is refused, even if it's all cached" {
   expect sampled.stop == :pairs_spent and sampled.orders == 10
 }
 
+test "an exact run's `needed` may be too large for exact shares, or for `max_scores` to hold" {
+  needed = 72_057_594_037_927_936
+  expect unseeded(numbered(56), exactly, _ => panic("scored")) fails BudgetTooSmall {
+    needed: asked_for,
+  } and asked_for == needed
+
+  retry = Options { ..exactly, max_scores: needed }
+  expect unseeded(numbered(56), retry, _ => panic("scored")) fails TooLargeForExact {}
+
+  expect unseeded(numbered(57), exactly, _ => panic("scored")) fails BudgetTooSmall {
+    needed: 144_115_188_075_855_872,
+  }
+
+  expect Size.of(144_115_188_075_855_872) is none
+}
+
 test "a roster with no price is too large for any budget" {
   options = Options { ..exactly, max_scores: each(none, 0, 2_000_000) }
   roster = numbered(each(63, 10_000))
@@ -128,6 +147,36 @@ test "each refusal of a first pair names the same budget" {
   expect needed_by(edit session, Options { max_scores: 7 }) == 13
   expect needed_by(edit session, Options { max_scores: 12 }) == 13
   expect outcome(edit session, Options { max_scores: 13 }) == (:scores_spent, 2, 13)
+}
+
+test "a refusal draws the first pair's order just once, and reports a bad random number" {
+  var sampler = after_failed_exact_run(6, 14).sampler
+  eleven = Options { max_scores: 11 }
+  expect sampler.run(headcount, _ => -1, eleven) fails BadRandomNumber(failure)
+    and "{failure}" == "asked for a random number below 2, and got -1"
+
+  var rng = random.new(1), drawn = 0
+  expect sampler.run(headcount, n => {
+    drawn += 1
+    rng.below(n)
+  }, eleven) fails BudgetTooSmall(refusal)
+    and refusal.needed == 22
+    and "{refusal}" == "max_scores has to be at least 22 for this roster"
+  expect drawn == 5
+  expect sampler.run(headcount, _ => panic("drew"), Options {
+    max_scores: 21,
+  }) fails BudgetTooSmall { needed: 22 }
+
+  var scored = 0
+  report = sampler.run(
+    subset => {
+      scored += 1
+      headcount(subset)
+    },
+    n => rng.below(n),
+    Options { max_scores: 22 },
+  )
+  expect (scored, report.stop, report.orders) == (8, :scores_spent, 2)
 }
 
 test "a first pair that lacks one subset needs every score so far too" {

@@ -1,7 +1,7 @@
 // When a run stops because its leaders are separated, and when it goes on.
 
 import credit { Options }
-import ./games { noisy_ladder, numbered, seeded }
+import ./games { noisy_ladder, numbered, seeded, unseeded }
 
 test "a clear leader stops the run as soon as that's allowed" {
   (min_pairs, orders) = each((0, 4), (1, 4), (30, 60))
@@ -25,6 +25,15 @@ test "with no leaders, or nobody else, the whole budget is used" {
   options = Options { leaders: each(0, 4, 5), max_pairs: 40 }
   report = seeded(numbered(4), 1, options, s => noisy_ladder(s, 10_000, 1))
   expect report.stop == :pairs_spent and report.orders == 80
+}
+
+test "a roster of one or of nobody uses its whole budget, and draws no random number" {
+  empty = unseeded(numbered(0), Options {}, _ => 3)
+  expect (empty.stop, empty.orders, empty.subsets_scored) == (:pairs_spent, 2_000, 1)
+
+  lone = unseeded(numbered(1), Options {}, subset => if subset.has("c0") { 7 } else { 3 })
+  expect (lone.stop, lone.orders, lone.subsets_scored) == (:pairs_spent, 2_000, 2)
+  expect "{lone.shares[0]}" == "c0: 4.00 ± 0.00"
 }
 
 test "a run stops at the first pair where the reported ranges are apart" {

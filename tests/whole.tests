@@ -211,6 +211,19 @@ test "a roster fits a report wherever an empty team is listed among the contribu
   expect report.whole_shares(moved) == report.whole_shares(roster)
 }
 
+test "an empty team may move inside another team, but the teams have to keep their order" {
+  team = Member.team("t", [:one("a"), :one("b")])
+  roster = Roster.new([team, :team("x", []), :team("y", [])])
+  report = unseeded(roster, exactly, subset => runway(subset, [1, 1]))
+  whole = report.whole_shares(roster)
+  expect (whole.shares + whole.teams).map(share => "{share}")
+    == ["a: 0", "b: 1", "t: 1", "x: 0", "y: 0"]
+
+  inside = Roster.new([:team("t", [:one("a"), :team("x", []), :one("b")]), :team("y", [])])
+  expect report.whole_shares(inside) == whole
+  expect is_refused(report, Roster.new([team, :team("y", []), :team("x", [])]))
+}
+
 test "a report that's built by hand has to say who is in its teams" {
   roster = Roster.new([:team("t", [:one("a")]), :one("b")])
   Report { shares, teams, stop, empty_score, full_score, orders, subsets_scored, .. } =
