@@ -16,6 +16,7 @@ import ./src/gains
 import ./src/leaders
 import ./src/orders
 import ./src/pricing
+import ./src/pruning
 import ./src/roster as rosters
 import ./src/rounding { Fractions }
 import ./src/scoring
@@ -527,7 +528,7 @@ fn choose_exact(roster: Roster, options: Options) -> Int? fails BudgetTooSmall |
       and not options.is_too_small_for(roster)
       and roster.beginning_count() <= (options.max_scores else Int.max_value())
       and denominator > 0
-      and pricing.divides_evenly(pricing.shape(roster), denominator)
+      and pricing.divides_evenly(pruning.pruned_root(roster), denominator)
   }
 
   proof pricing.price_covers_a_pair(roster)
@@ -543,12 +544,12 @@ fn accept_exact(roster: Roster, max_scores: Size?) -> Int fails BudgetTooSmall |
   price = roster.price() else fail TooLargeForExact {}
   if max_scores is some(limit) and limit < price { fail BudgetTooSmall { needed: price } }
 
-  pricing.denominator(pricing.tree_of(roster)) else fail TooLargeForExact {}
+  pricing.denominator(pruning.tree_of(roster)) else fail TooLargeForExact {}
 }
 
 fn Sampler.run_exact<E>(edit self, denominator: Int, score: fn(Subset) -> Int fails E) -> Report
     fails E {
-  proved require denominator > 0, pricing.divides_evenly(pricing.shape(@roster), denominator)
+  proved require denominator > 0, pricing.divides_evenly(pruning.pruned_root(@roster), denominator)
   claim @cache.scores.size <= @roster.beginning_count() by {
     beginnings.price_counts_the_beginnings(@cache, @roster)
   }

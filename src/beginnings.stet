@@ -7,8 +7,9 @@ import ./cache as caches { Cache }
 import ./mask { Mask, same_members_are_equal }
 import ./means { node_count }
 import ./orders { has_first, stays_together }
-import ./pricing { are_tidy, choices, is_tidy, last_part_comes_last, subset_count, subsets_among }
-import ./roster { Node, Roster, contributors_of }
+import ./pricing { choices, subset_count, subsets_among }
+import ./pruning { are_pruned, is_pruned }
+import ./roster { Node, Roster, contributors_of, last_part_comes_last }
 import ./subset { Subset }
 
 // Says whether the subset has some of the node's contributors, but not all.
@@ -34,7 +35,7 @@ pub spec fn begins(subset: Mask, parts: [Node]) -> Bool {
 }
 
 pub spec fn top_parts(roster: Roster) -> [Node] {
-  if pricing.shape(roster) is :team([]) { [] } else { [pricing.shape(roster)] }
+  if pruning.pruned_root(roster) is :team([]) { [] } else { [pruning.pruned_root(roster)] }
 }
 
 pub spec fn is_beginning(roster: Roster, subset: Mask) -> Bool {
@@ -45,7 +46,7 @@ pub spec fn is_beginning(roster: Roster, subset: Mask) -> Bool {
 // Every beginning begins some allowed order. `allowed_order_has_only_beginnings` is the converse.
 pub proof fn beginning_has_an_order(roster: Roster, subset: Mask) {
   require is_beginning(roster, subset)
-  claim any order in means.orders_of(pricing.shape(roster)) {
+  claim any order in means.orders_of(pruning.pruned_root(roster)) {
     any count in 0..=order.size { has_first(subset, order, count) }
   }
 
@@ -79,7 +80,7 @@ pub fn score_all<E>(roster: Roster, edit cache: Cache, score: fn(Subset) -> Int 
   } except [score]
 
   proof reaches_just_the_beginnings(roster)
-  score_from(roster.nobody, [pricing.tree_of(roster)], [], roster, edit cache, score)
+  score_from(roster.nobody, [pruning.tree_of(roster)], [], roster, edit cache, score)
 }
 
 // Scores each subset that adds some of `parts` to `chosen`. If a team beside those has been picked

@@ -5,15 +5,16 @@ part lemmas/listing, lemmas/means
 import ./cache { Cache }
 import ./mask { Mask, adding_in_any_order, adding_in_two_steps }
 import ./orders as allowed { are_adjacent_at, stays_together }
-import ./pricing { are_tidy, is_tidy }
+import ./pruning { are_pruned, is_pruned }
 import ./roster { Node, Roster, contributors_of }
 
 // The list has each allowed order once, and nothing else.
 pub proof fn lists_each_allowed_order_once(roster: Roster, order: [Int]) {
-  claim orders_of(pricing.shape(roster)).count_of(order) == Int(allowed.is_allowed(roster, order))
+  claim orders_of(pruning.pruned_root(roster)).count_of(order)
+    == Int(allowed.is_allowed(roster, order))
 
-  pricing.tidying_keeps_orders(roster.root, order)
-  listing_a_node(pricing.shape(roster), order)
+  pruning.pruning_keeps_orders(roster.root, order)
+  listing_a_node(pruning.pruned_root(roster), order)
 }
 
 // The orders of the node's contributors that keep its teams together.

@@ -2,31 +2,8 @@
 
 part lemmas/pricing
 
-import ./orders { stays_together }
+import ./pruning { are_pruned, is_pruned }
 import ./roster { Node, Roster, contributors_of }
-
-// What `tree_of` returns.
-pub spec fn shape(roster: Roster) -> Node { tidied(roster.root) }
-
-pub spec fn tidied(node: Node) -> Node {
-  :team(parts) = node else return node
-  kept = tidied_parts(parts)
-  if kept.size == 1 { kept[0] } else { :team(kept) }
-}
-
-pub spec fn tidied_parts(parts: [Node]) -> [Node] {
-  claim result.size <= parts.size
-
-  if parts.is_empty() { return [] }
-  last = tidied(parts[parts.size - 1])
-  tidied_parts(parts[..parts.size - 1]) + if last is :team([]) { [] } else { [last] }
-}
-
-// Says whether every part has somebody, at every level.
-pub spec fn is_tidy(node: Node) -> Bool {
-  :team(parts) = node else return true
-  every part in parts { part.contributors().size > 0 and is_tidy(part) }
-}
 
 // The price, however large. `beginnings` shows that it counts the right subsets.
 pub spec fn subset_count(node: Node) -> Int {
@@ -58,33 +35,9 @@ pub spec fn divides_evenly(node: Node, weight: Int) -> Bool {
   }
 }
 
-// Returns the roster's tree, pruned of its empty teams, and with each team of one part replaced by
-// that part. It allows the same orders.
-pub fn tree_of(roster: Roster) -> Node {
-  claim result == shape(roster) and is_tidy(result)
-
-  proof tidying_keeps_everyone(roster.root)
-  pruned(roster.root)
-}
-
-fn pruned(node: Node) -> Node {
-  claim result == tidied(node)
-
-  :team(parts) = node else return node
-  var kept = List<Node>()
-  for done, part in parts {
-    invariant kept == tidied_parts(parts[..done])
-
-    smaller = pruned(part)
-    if smaller is not :team([]) { kept.push(smaller) }
-  }
-
-  if kept.size == 1 { kept.remove(0) } else { :team(kept) }
-}
-
 // Returns how many subsets begin some order of a pruned tree, or none if an Int can't hold that.
 pub fn price(node: Node) -> Int? {
-  proved require is_tidy(node)
+  proved require is_pruned(node)
   claim if result is some(count) {
     count == subset_count(node)
   } else {

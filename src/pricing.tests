@@ -1,6 +1,6 @@
 import ./helpers { Shape, roster_of }
 
-fn tree_from(shapes: [Shape]) -> Node { tree_of(roster_of(shapes)) }
+fn tree_from(shapes: [Shape]) -> Node { pruning.tree_of(roster_of(shapes)) }
 
 test "without teams, the denominator is the least common multiple of the sizes" {
   (size, expected) = each((0, 1), (1, 1), (4, 12), (20, 232_792_560), (42, 219_060_189_739_591_200))

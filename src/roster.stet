@@ -5,6 +5,7 @@
 
 import ./mask { Mask, adding_in_two_steps }
 import ./pricing
+import ./pruning
 
 // A contributor, or a named team of contributors and smaller teams.
 pub type Member = one(Text) | team(Text, List<Member>)
@@ -47,6 +48,12 @@ pub spec fn Node.contributors(self) -> [Int] {
 }
 
 pub spec fn contributors_of(parts: [Node]) -> [Int] { parts.flat_map(part => part.contributors()) }
+
+pub proof fn last_part_comes_last(parts: [Node]) {
+  require parts.size > 0
+  claim contributors_of(parts)
+    == contributors_of(parts[..parts.size - 1]) + parts[parts.size - 1].contributors()
+}
 
 // Says whether this node, or one under it, has just the contributors `from..to`.
 pub spec fn Node.has_branch(self, from: Int, to: Int) -> Bool {
@@ -197,7 +204,7 @@ pub fn Roster.team_spans(self) -> List<Span> { @teams.map(team => team.span()) }
 // The price, even if an Int can't hold it.
 pub spec fn Roster.beginning_count(self) -> Int {
   opaque
-  pricing.subset_count(pricing.shape(self))
+  pricing.subset_count(pruning.pruned_root(self))
 }
 
 // Returns how many subsets an exact run scores, or none if an Int can't hold that. They're the
@@ -209,7 +216,7 @@ pub fn Roster.price(self) -> Int? {
     @beginning_count() > Int.max_value()
   }
 
-  pricing.price(pricing.tree_of(self))
+  pricing.price(pruning.tree_of(self))
 }
 
 // Returns a contributor's position in `names`.

@@ -6,7 +6,7 @@
 
 part lemmas/rounding
 
-import ./pricing
+import ./pruning
 import ./roster { Node, Roster, contributors_of }
 
 // Contributor i's share is `totals[i] / orders`.
@@ -64,12 +64,12 @@ pub fn Fractions.apportion(self, roster: Roster) -> List<i128> {
   claim result.size == roster.size() and is_within_one(result.sum(), @totals.sum(), @orders)
   claim every index, amount in result { is_within_one(amount, @totals[index], @orders) }
   claim every team in roster.teams { @is_close(result, team.from, team.to) } by {
-    tidying_keeps_branches(roster.root, team.from, team.to)
+    pruning.pruning_keeps_branches(roster.root, team.from, team.to)
   }
 
   // Teams that only wrap one part could otherwise sway the choice, or nest deeper than this can go.
-  tree = pricing.tree_of(roster)
-  proof pricing.shape_has_everyone(roster)
+  tree = pruning.tree_of(roster)
+  proof pruning.pruned_root_has_everyone(roster)
   proof range_has_its_total(self, 0, @totals.size)
   whole = @measure(tree)
   var amounts = List<i128>()

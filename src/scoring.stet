@@ -4,7 +4,7 @@ import ./beginnings { has_every_beginning }
 import ./cache { Cache, gives }
 import ./means
 import ./orders
-import ./pricing
+import ./pruning
 import ./roster { Roster }
 import ./subset { Subset }
 import ./weights
@@ -48,7 +48,7 @@ pub spec fn is_exact_share<E>(
   denominator: Int,
 ) -> Bool {
   opaque
-  allowed = means.orders_of(pricing.shape(roster))
+  allowed = means.orders_of(pruning.pruned_root(roster))
   gains = allowed.sum(order => gain(roster, score, contributor, order))
   allowed.size > 0 and denominator > 0 and total * allowed.size == denominator * gains
 }
@@ -96,8 +96,8 @@ pub proof fn cache_speaks_for_mean<E>(
   require weights.is_mean_gain(roster, cache, contributor, total, denominator)
   claim is_exact_share(roster, score, contributor, total, denominator)
 
-  allowed = means.orders_of(pricing.shape(roster))
-  means.orders_have_everyone(pricing.shape(roster))
+  allowed = means.orders_of(pruning.pruned_root(roster))
+  means.orders_have_everyone(pruning.pruned_root(roster))
   prove every order in allowed {
     gain(roster, score, contributor, order) == means.gain(cache, contributor, roster.nobody, order)
   } by {

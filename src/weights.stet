@@ -8,7 +8,8 @@ import ./cache { Cache }
 import ./mask { Mask, adding_in_two_steps, same_members_are_equal }
 import ./means { arrangements, gain_over, led_by, node_count, orders_of, worth }
 import ./pricing { divides_evenly, divides_exactly }
-import ./roster { Node, Roster, contributors_of }
+import ./pruning
+import ./roster { Node, Roster, contributors_of, last_part_comes_last }
 
 // Says whether `total / denominator` is the contributor's mean gain over every allowed order.
 pub spec fn is_mean_gain(
@@ -19,14 +20,14 @@ pub spec fn is_mean_gain(
   denominator: Int,
 ) -> Bool {
   opaque
-  orders = orders_of(pricing.shape(roster))
+  orders = orders_of(pruning.pruned_root(roster))
   total * orders.size == denominator * gain_over(cache, contributor, roster.nobody, orders)
 }
 
 // Returns each contributor's mean gain, times `denominator`. The cache needs every subset that
 // begins an allowed order.
 pub fn totals(roster: Roster, denominator: Int, cache: Cache) -> List<i128> {
-  proved require divides_evenly(pricing.shape(roster), denominator)
+  proved require divides_evenly(pruning.pruned_root(roster), denominator)
   claim result.size == roster.size()
   claim every index, total in result { is_mean_gain(roster, cache, index, total, denominator) }
   claim result.sum() == denominator * (worth(cache, roster.everyone) - worth(cache, roster.nobody))
@@ -35,7 +36,7 @@ pub fn totals(roster: Roster, denominator: Int, cache: Cache) -> List<i128> {
   }
 
   var found = List.filled(roster.size(), i128(0))
-  add_gains(pricing.tree_of(roster), roster.nobody, denominator, cache, edit found)
+  add_gains(pruning.tree_of(roster), roster.nobody, denominator, cache, edit found)
   prove every index, total in found { is_mean_gain(roster, cache, index, total, denominator) } by {
     weighing_the_roster(roster, Account { cache, index }, denominator)
   }

@@ -89,7 +89,7 @@ proof fn nobody_is_undecided(subset: Mask, chosen: Mask) {
 proof fn what_is_reached(subset: Mask, chosen: Mask, parts: [Node], inner: [Node]) {
   spec undecided = contributors_of(inner) + contributors_of(parts)
 
-  require are_tidy(parts), are_tidy(inner), are_free(chosen, undecided)
+  require are_pruned(parts), are_pruned(inner), are_free(chosen, undecided)
   decreases (nodes_in(parts) + nodes_in(inner), inner.size)
 
   claim reaches(subset, chosen, parts, inner)
@@ -119,7 +119,7 @@ proof fn what_is_reached(subset: Mask, chosen: Mask, parts: [Node], inner: [Node
 }
 
 proof fn what_is_listed(subset: Mask, chosen: Mask, parts: [Node]) {
-  require are_tidy(parts), are_free(chosen, contributors_of(parts))
+  require are_pruned(parts), are_free(chosen, contributors_of(parts))
   decreases (nodes_in(parts), 1)
   claim listed(chosen, parts).count_of(subset)
     == Int(agree(subset, chosen, contributors_of(parts)) and begins(subset, parts))
@@ -139,7 +139,7 @@ proof fn what_is_listed(subset: Mask, chosen: Mask, parts: [Node]) {
 proof fn what_splits(subset: Mask, chosen: Mask, parts: [Node], node: Node) {
   spec undecided = node.contributors() + contributors_of(parts)
 
-  require are_tidy(parts), is_tidy(node), are_free(chosen, undecided)
+  require are_pruned(parts), is_pruned(node), are_free(chosen, undecided)
   decreases (nodes_in(parts) + node_count(node), 0)
 
   claim splitting(chosen, parts, node).count_of(subset) == Int(
@@ -165,7 +165,7 @@ proof fn what_splits(subset: Mask, chosen: Mask, parts: [Node], node: Node) {
 }
 
 proof fn counting_the_listed(chosen: Mask, parts: [Node]) {
-  require are_tidy(parts), are_free(chosen, contributors_of(parts))
+  require are_pruned(parts), are_free(chosen, contributors_of(parts))
   decreases (nodes_in(parts), 1)
   claim listed(chosen, parts).size == subsets_among(parts)
 
@@ -181,7 +181,10 @@ proof fn counting_the_listed(chosen: Mask, parts: [Node]) {
 proof fn counting_splits(chosen: Mask, parts: [Node], node: Node) {
   spec undecided = node.contributors() + contributors_of(parts)
 
-  require are_tidy(parts), is_tidy(node), node.contributors().size > 0, are_free(chosen, undecided)
+  require are_pruned(parts),
+    is_pruned(node),
+    node.contributors().size > 0,
+    are_free(chosen, undecided)
   decreases (nodes_in(parts) + node_count(node), 0)
 
   claim splitting(chosen, parts, node).size == choices(parts.size) * (subset_count(node) - 2)
@@ -202,7 +205,7 @@ proof fn counting_splits(chosen: Mask, parts: [Node], node: Node) {
 
 proof fn all_but_the_ends_split(chosen: Mask, parts: [Node], node: Node) {
   require node is :team(inner) and inner == parts
-  require are_tidy(parts), node.contributors().size > 0, are_free(chosen, contributors_of(parts))
+  require are_pruned(parts), node.contributors().size > 0, are_free(chosen, contributors_of(parts))
 
   spec subsets = listed(chosen, parts)
   claim subsets.filter(subset => splits(subset, node)).size == subsets.size - 2
@@ -221,7 +224,7 @@ proof fn all_but_the_ends_split(chosen: Mask, parts: [Node], node: Node) {
 
 proof fn only_an_end_is_whole(subset: Mask, chosen: Mask, parts: [Node], node: Node) {
   require node is :team(inner) and inner == parts
-  require are_tidy(parts), node.contributors().size > 0, are_free(chosen, contributors_of(parts))
+  require are_pruned(parts), node.contributors().size > 0, are_free(chosen, contributors_of(parts))
 
   spec full = chosen.plus(node.contributors())
   claim chosen != full
@@ -261,18 +264,20 @@ proof fn dropping_the_ends(subsets: [Mask], node: Node, empty: Mask, full: Mask)
 }
 
 proof fn everyone_is_undecided(roster: Roster) {
-  claim are_tidy(top_parts(roster)) and are_free(roster.nobody, contributors_of(top_parts(roster)))
+  claim are_pruned(top_parts(roster))
+    and are_free(roster.nobody, contributors_of(top_parts(roster)))
   claim every subset: Mask {
     agree(subset, roster.nobody, contributors_of(top_parts(roster))) == roster.fits(subset)
   }
 
-  pricing.shape_has_everyone(roster)
+  pruning.pruned_root_has_everyone(roster)
   prove contributors_of(top_parts(roster)) == range_list(0, roster.names.size)
 }
 
 proof fn reaches_just_the_beginnings(roster: Roster) {
   claim every subset: Mask {
-    reaches(subset, roster.nobody, [pricing.shape(roster)], []) == is_beginning(roster, subset)
+    reaches(subset, roster.nobody, [pruning.pruned_root(roster)], [])
+      == is_beginning(roster, subset)
   } by {
     everyone_is_undecided(roster)
     what_is_reached(subset, roster.nobody, top_parts(roster), [])
@@ -327,7 +332,7 @@ pub proof fn allowed_order_has_only_beginnings(
 
   orders.has_everyone_once(order, roster.names.size)
   everyone_is_undecided(roster)
-  pricing.tidying_keeps_orders(roster.root, order)
+  pruning.pruning_keeps_orders(roster.root, order)
   only_the_latest_part_is_split(roster.nobody, top_parts(roster), order, subset, count)
 }
 
@@ -398,9 +403,9 @@ proof fn lining_up_the_roster(roster: Roster, subset: Mask) {
   claim orders.is_allowed(roster, order)
   claim has_first(subset, order, order.find_where(index => not subset.holds(index)) else order.size)
 
-  pricing.shape_has_everyone(roster)
+  pruning.pruned_root_has_everyone(roster)
   lining_up(subset, top_parts(roster), [], [])
-  pricing.tidying_keeps_orders(roster.root, order)
+  pruning.pruning_keeps_orders(roster.root, order)
   prove orders.are_adjacent_at([], order, 0)
   orders.has_everyone_once(order, roster.names.size)
 }

@@ -16,7 +16,7 @@ spec fn arranges(parts: [Node], order: [Int]) -> Bool {
 }
 
 proof fn listing_a_node(node: Node, order: [Int]) {
-  require is_tidy(node), are_distinct(node.contributors())
+  require is_pruned(node), are_distinct(node.contributors())
   decreases (node_count(node), 0)
   claim orders_of(node).count_of(order) == Int(is_order_of(node, order))
 
@@ -28,7 +28,7 @@ proof fn listing_a_node(node: Node, order: [Int]) {
 }
 
 proof fn listing_parts(parts: [Node], order: [Int]) {
-  require are_tidy(parts), are_distinct(contributors_of(parts))
+  require are_pruned(parts), are_distinct(contributors_of(parts))
   decreases (parts.sum(part => node_count(part)), parts.size + 1)
   claim arrangements(parts).count_of(order) == Int(arranges(parts, order))
 
@@ -36,7 +36,7 @@ proof fn listing_parts(parts: [Node], order: [Int]) {
 }
 
 proof fn listing_led_orders(parts: [Node], count: Int, order: [Int]) {
-  require 0 <= count <= parts.size, are_tidy(parts), are_distinct(contributors_of(parts))
+  require 0 <= count <= parts.size, are_pruned(parts), are_distinct(contributors_of(parts))
   decreases (parts.sum(part => node_count(part)), count)
   claim led_by(parts, count).count_of(order) == Int(
     arranges(parts, order)
@@ -153,7 +153,7 @@ proof fn on_one_side(members: [Int], order: [Int], cut: Int, at: Int) {
 
 proof fn cutting_after_the_leader(parts: [Node], at: Int, order: [Int], size: Int) {
   require 0 <= at < parts.size,
-    are_tidy(parts),
+    are_pruned(parts),
     are_distinct(contributors_of(parts)),
     arranges(parts, order)
   require 0 <= size <= order.size, is_permutation(order[..size], parts[at].contributors())
@@ -184,7 +184,7 @@ proof fn part_lies_within(parts: [Node], at: Int, order: [Int], from: Int, to: I
 }
 
 proof fn narrowing(node: Node, order: [Int], from: Int, to: Int) {
-  require 0 <= from <= to <= order.size, is_tidy(node), node.contributors().size > 0
+  require 0 <= from <= to <= order.size, is_pruned(node), node.contributors().size > 0
   require stays_together(node, order), lie_within(node.contributors(), order, from, to)
   claim stays_together(node, order[from..to])
 

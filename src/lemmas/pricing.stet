@@ -1,71 +1,17 @@
-// Why pruning changes no order, a price that overflows is too large, and the denominator divides
-// evenly.
+// Why the price covers a pair, one that overflows is too large, and the denominator divides evenly.
 
 part of pricing
-
-pub spec fn are_tidy(parts: [Node]) -> Bool {
-  every part in parts { part.contributors().size > 0 and is_tidy(part) }
-}
-
-pub proof fn shape_has_everyone(roster: Roster) {
-  claim is_tidy(shape(roster)) and shape(roster).contributors() == range_list(0, roster.names.size)
-
-  tidying_keeps_everyone(roster.root)
-}
-
-pub proof fn tidying_keeps_everyone(node: Node) {
-  claim tidied(node).contributors() == node.contributors() and is_tidy(tidied(node))
-
-  if node is :team(parts) { tidying_keeps_parts(parts) }
-}
-
-pub proof fn tidying_keeps_parts(parts: [Node]) {
-  claim contributors_of(tidied_parts(parts)) == contributors_of(parts)
-  claim are_tidy(tidied_parts(parts))
-
-  if parts.size > 0 {
-    tidying_keeps_parts(parts[..parts.size - 1])
-    tidying_keeps_everyone(parts[parts.size - 1])
-    last_part_comes_last(parts)
-  }
-}
-
-pub proof fn tidying_keeps_orders(node: Node, order: [Int]) {
-  claim stays_together(tidied(node), order) == stays_together(node, order)
-
-  if node is :team(parts) {
-    tidying_keeps_everyone(node)
-    tidying_keeps_orders_of_parts(parts, order)
-  }
-}
-
-proof fn tidying_keeps_orders_of_parts(parts: [Node], order: [Int]) {
-  claim (every part in tidied_parts(parts) { stays_together(part, order) })
-    == every part in parts { stays_together(part, order) }
-
-  if parts.size > 0 {
-    tidying_keeps_orders_of_parts(parts[..parts.size - 1], order)
-    tidying_keeps_orders(parts[parts.size - 1], order)
-    prove stays_together(:team([]), order)
-  }
-}
-
-pub proof fn last_part_comes_last(parts: [Node]) {
-  require parts.size > 0
-  claim contributors_of(parts)
-    == contributors_of(parts[..parts.size - 1]) + parts[parts.size - 1].contributors()
-}
 
 // A budget that covers the price also covers an order and its reverse.
 pub proof fn price_covers_a_pair(roster: Roster) {
   claim roster.beginning_count() >= max(2 * roster.names.size, 1)
 
-  shape_has_everyone(roster)
-  if shape(roster) is :team(parts) { everyone_costs_two(parts) }
+  pruning.pruned_root_has_everyone(roster)
+  if pruning.pruned_root(roster) is :team(parts) { everyone_costs_two(parts) }
 }
 
 proof fn everyone_costs_two(parts: [Node]) {
-  require are_tidy(parts)
+  require are_pruned(parts)
   claim subsets_among(parts) >= max(2 * contributors_of(parts).size, 1)
 
   if parts.size > 0 {
@@ -76,7 +22,7 @@ proof fn everyone_costs_two(parts: [Node]) {
 }
 
 proof fn more_parts_cost_more(parts: [Node], at: Int) {
-  require are_tidy(parts), 0 <= at < parts.size
+  require are_pruned(parts), 0 <= at < parts.size
   claim 2 <= subset_count(parts[at]) <= subsets_among(parts[..at + 1]) <= subsets_among(parts)
 
   last = parts.size - 1

@@ -46,24 +46,6 @@ spec fn Fractions.are_branches_close(self, node: Node, amounts: [i128]) -> Bool 
   }
 }
 
-proof fn tidying_keeps_branches(node: Node, from: Int, to: Int) {
-  claim if from < to and node.has_branch(from, to) { pricing.tidied(node).has_branch(from, to) }
-
-  pricing.tidying_keeps_everyone(node)
-  if node is :team(parts) { tidying_keeps_branches_of_parts(parts, from, to) }
-}
-
-proof fn tidying_keeps_branches_of_parts(parts: [Node], from: Int, to: Int) {
-  claim if from < to and any part in parts { part.has_branch(from, to) } {
-    any part in pricing.tidied_parts(parts) { part.has_branch(from, to) }
-  }
-
-  if parts.size > 0 {
-    tidying_keeps_branches_of_parts(parts[..parts.size - 1], from, to)
-    tidying_keeps_branches(parts[parts.size - 1], from, to)
-  }
-}
-
 proof fn parts_add_up(fractions: Fractions, parts: [Node], portions: [Portion]) {
   require portions.size == parts.size
   require every at, part in parts { fractions.measures(part, portions[at]) }

@@ -101,17 +101,17 @@ spec fn portion(weight: Int, ahead: Int, behind: Int) -> Int {
 }
 
 proof fn weighing_the_roster(roster: Roster, account: Account, denominator: Int) {
-  require divides_evenly(pricing.shape(roster), denominator)
+  require divides_evenly(pruning.pruned_root(roster), denominator)
   claim is_mean_gain(
     roster,
     account.cache,
     account.index,
-    account.weighed(pricing.shape(roster), roster.nobody, denominator),
+    account.weighed(pruning.pruned_root(roster), roster.nobody, denominator),
     denominator,
   )
 
-  pricing.shape_has_everyone(roster)
-  weighing_gives_the_mean(account, pricing.shape(roster), roster.nobody, denominator)
+  pruning.pruned_root_has_everyone(roster)
+  weighing_gives_the_mean(account, pruning.pruned_root(roster), roster.nobody, denominator)
 }
 
 proof fn mean_gains_add_up(roster: Roster, cache: Cache, found: [i128], denominator: Int) {
@@ -120,9 +120,9 @@ proof fn mean_gains_add_up(roster: Roster, cache: Cache, found: [i128], denomina
   claim found.sum() == denominator * (worth(cache, roster.everyone) - worth(cache, roster.nobody))
 
   everyone = range_list(0, found.size)
-  orders = orders_of(pricing.shape(roster))
-  pricing.shape_has_everyone(roster)
-  means.orders_have_everyone(pricing.shape(roster))
+  orders = orders_of(pruning.pruned_root(roster))
+  pruning.pruned_root_has_everyone(roster)
+  means.orders_have_everyone(pruning.pruned_root(roster))
   means.gains_add_up(cache, roster.nobody, orders, found.size)
   same_members_are_equal(roster.nobody.plus(everyone), roster.everyone)
   sums_keep_ratio(found, orders.size, denominator, cache, roster.nobody, orders)
@@ -177,7 +177,7 @@ proof fn weighing_parts(account: Account, parts: [Node], count: Int, before: Mas
     at = count - 1
     others = parts.without(at)
     weighing_parts(account, parts, at, before, weight)
-    pricing.last_part_comes_last(parts[..count])
+    last_part_comes_last(parts[..count])
     means.counting_one_part(parts, at, account.index)
     placing_follows_counts(account, parts[at], others, 0, 0, before, weight)
     counting_orders(parts)
