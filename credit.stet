@@ -9,7 +9,6 @@
 
 pub module
 
-import big { Integer }
 import ./src/beginnings
 import ./src/cache { Cache }
 import ./src/gains
@@ -22,6 +21,7 @@ import ./src/rounding { Fractions }
 import ./src/scoring
 import ./src/share as shares
 import ./src/subset as subsets
+import ./src/sums { RunningSums }
 import ./src/tally { Tally }
 import ./src/weights
 import ./src/whole
@@ -218,7 +218,7 @@ pub fn Report.whole_shares(self, roster: Roster) -> WholeShares uses nothing {
       and if share.amount < 0 { @shares[at].total < 0 }
   }
 
-  if not @fits(roster) { panic("the report isn't one that this roster gave") }
+  if not @could_come_from(roster) { panic("the report isn't one that this roster gave") }
 
   if @nearest_amounts(roster) is some(amounts) { return whole.from_amounts(roster, amounts) }
 
@@ -235,36 +235,31 @@ fn Report.nearest_amounts(self, roster: Roster) -> List<i128>? {
   prove amounts.sum() == @sum_of_nearest(@shares)
   if amounts.sum() != i128(@full_score) - @empty_score { return none }
 
-  sums = weights.team_totals(roster, amounts)
-  prove every at, team in roster.teams { sums[at] == @sum_of_nearest(@shares[team.from..team.to]) }
-  if sums != @teams.map(team => rounding.nearest(team.total, @orders)) { return none }
+  team_amounts = sums.by_team(roster, amounts)
+  prove every at, team in roster.teams {
+    team_amounts[at] == @sum_of_nearest(@shares[team.from..team.to])
+  }
+
+  if team_amounts != @teams.map(team => rounding.nearest(team.total, @orders)) { return none }
   amounts
 }
 
 // Says whether the report has the roster's names and teams, and adds up, in all and in each team.
-fn Report.fits(self, roster: Roster) -> Bool {
+fn Report.could_come_from(self, roster: Roster) -> Bool {
   claim result
     == (@adds_up()
       and @sums_teams(roster)
       and every at, share in @shares { share.name == roster.names[at] })
 
-  // A sum over just some of the contributors may not fit in an i128.
-  var sum = Integer.from_int(0)
-  for done, share in @shares {
-    invariant sum.value() == @shares[..done].sum(earlier => earlier.total)
-
-    sum = sum.add(Integer.from_i128(share.total))
-  }
-
+  running = RunningSums.new(@shares.map(share => share.total))
   @shares.map(share => share.name) == roster.names
     and @teams.map(team => team.name) == roster.teams.map(team => team.name)
     and @team_spans == roster.team_spans()
     and @orders > 0
     and @shares.all(share => share.orders == @orders)
     and @teams.all(team => team.orders == @orders)
-    and sum.to_i128() == @orders * (i128(@full_score) - @empty_score)
-    and @teams.map(team => team.total)
-      == weights.team_totals(roster, @shares.map(share => share.total))
+    and running.between(0, @shares.size) == @orders * (i128(@full_score) - @empty_score)
+    and every at, team in roster.teams { running.between(team.from, team.to) == @teams[at].total }
 }
 
 // `max_scores` has to be `needed`, to cover an exact run's price, or the first order and its
@@ -589,7 +584,7 @@ fn Sampler.exact_report(self, totals: [i128], denominator: Int) -> Report {
   claim result.shares.sum(share => share.total) == totals.sum()
 
   (empty_score, full_score) = @cache.end_scores(@roster)
-  team_totals = weights.team_totals(@roster, totals)
+  team_totals = sums.by_team(@roster, totals)
   Report {
     shares: List.filled_by(@roster.size(), at => {
       shares.exact(@roster.names[at], totals[at], denominator)

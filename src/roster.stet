@@ -85,7 +85,8 @@ internal fn Node.added_to(self, take set: Mask) -> Mask {
   set
 }
 
-// The team has the contributors `from..to`, counting those in its own teams.
+// The team has the contributors `from..to`, counting those in its own teams. If it has none, its
+// range is still at the place where it was listed, which is why a report keeps a Span instead.
 pub data Team { name: Text, from: Size, to: Size }
 
 // Says whether this has the listed team's name, and just its contributors.
@@ -96,8 +97,9 @@ pub spec fn Team.matches(self, listed: Member, names: [Text]) -> Bool {
     and names[@from..@to] == listed.names()
 }
 
-// The contributors `from..to`. Nobody is always `0..0`, so that the same contributors are the same
-// span.
+// Who is in a team, as a report records it: the contributors `from..to`, or `0..0` for nobody. A
+// Team won't do for that, since an empty one's range also says where it was listed. That changes no
+// share, so it mustn't make two reports differ, or keep a roster from fitting one.
 pub data Span { from: Size, to: Size }
 
 fn Team.span(self) -> Span {

@@ -3,7 +3,6 @@
 
 part lemmas/weights
 
-import big { Integer }
 import ./cache { Cache }
 import ./mask { Mask, adding_in_two_steps, same_members_are_equal }
 import ./means { arrangements, gain_over, led_by, node_count, orders_of, worth }
@@ -117,24 +116,4 @@ fn place_others(
     cache,
     edit found,
   )
-}
-
-// Returns the total of each of the roster's teams, given its contributors'.
-pub fn team_totals(roster: Roster, contributors: [i128]) -> List<i128> {
-  require contributors.size == roster.size()
-  claim result.size == roster.teams.size
-  claim every at, team in roster.teams { result[at] == contributors[team.from..team.to].sum() }
-
-  // A team's total fits in an i128, but a sum over just some of its members may not.
-  var sums: List<Integer> = [Integer.from_i128(0)]
-  for at, total in contributors {
-    invariant sums.size == at + 1
-      and every end in 0..=at { sums[end].value() == contributors[..end].sum() }
-
-    sums.push(sums[at].add(Integer.from_i128(total)))
-  }
-
-  roster.teams.map(team => {
-    sums[team.to].sub(sums[team.from]).to_i128() else panic("a total is an Int times a mean gain")
-  })
 }

@@ -1,7 +1,7 @@
 // A report's shares as whole numbers.
 
 import ./roster { Roster }
-import ./weights
+import ./sums
 
 // An amount has 128 bits, since a gain can be as large as the whole span of Int.
 pub data WholeShare { name: Text, amount: i128 }
@@ -44,13 +44,13 @@ pub fn from_amounts(roster: Roster, amounts: [i128]) -> WholeShares {
     result.teams[at].amount == amounts[team.from..team.to].sum()
   }
 
-  sums = weights.team_totals(roster, amounts)
+  team_amounts = sums.by_team(roster, amounts)
   WholeShares {
     shares: List.filled_by(roster.size(), at => {
       WholeShare { name: roster.names[at], amount: amounts[at] }
     }),
     teams: List.filled_by(roster.teams.size, at => {
-      WholeShare { name: roster.teams[at].name, amount: sums[at] }
+      WholeShare { name: roster.teams[at].name, amount: team_amounts[at] }
     }),
   }
 }

@@ -250,3 +250,10 @@ test "a report that was edited so that it doesn't add up panics" {
   edited = each(Report { ..report, full_score: 31 }, Report { ..report, orders: 0 })
   expect is_refused(edited, numbered(2))
 }
+
+test "a report whose team is edited to overflow gets the same panic as a wrong roster" {
+  roster = Roster.new([:team("t", [:one("a"), :one("b")]), :one("c"), :one("d")])
+  var report = unseeded(roster, exactly, _ => 0)
+  for at, sign in [1, 1, -1, -1] { report.shares[at].total = sign * i128.max_value() }
+  expect is_refused(report, roster)
+}
