@@ -13,254 +13,35 @@ import ./src/beginnings
 import ./src/cache { Cache }
 import ./src/gains
 import ./src/leaders
+import ./src/options as choices { default_max_scores }
 import ./src/orders
 import ./src/pricing
 import ./src/pruning
+import ./src/report as reports
 import ./src/roster as rosters
-import ./src/rounding { Fractions }
 import ./src/scoring
 import ./src/share as shares
 import ./src/subset as subsets
-import ./src/sums { RunningSums }
+import ./src/sums
 import ./src/tally { Tally }
 import ./src/weights
-import ./src/whole
 
 pub type Member = rosters.Member
 pub type Roster = rosters.Roster
 pub type Team = rosters.Team
 pub type Span = rosters.Span
 pub type Subset = subsets.Subset
+pub type Options = choices.Options
+pub type Method = choices.Method
+pub type PairLimit = choices.PairLimit
+pub type RangeWidth = choices.RangeWidth
+pub type Report = reports.Report
+pub type Stop = reports.Stop
 pub type Share = shares.Share
-pub type WholeShare = whole.WholeShare
-pub type WholeShares = whole.WholeShares
+pub type WholeShare = reports.WholeShare
+pub type WholeShares = reports.WholeShares
 pub type DuplicateName = rosters.DuplicateName
 pub type BadRandomNumber = orders.BadRandomNumber
-
-pub type PairLimit = Int where it >= 1
-pub type RangeWidth = F64 where it > 0.0 and it.is_finite()
-
-// How to find the shares. `sampled` walks random orders. `exact` gives the mean over every order,
-// or refuses before it scores anything. `auto` is `exact` unless that would be refused, and then
-// `sampled`. If there's no limit on scores, it chooses as if there were the default one.
-pub type Method = sampled | exact | auto
-
-const default_max_scores = 2_000_000
-
-pub data Options {
-  // The most subsets to score, or none for no limit. Each one stays in memory. The default covers
-  // 1,000 pairs of 1,000 contributors.
-  max_scores: Size? = default_max_scores,
-  // The most pairs to count. A pair is an order and its reverse.
-  max_pairs: PairLimit = 1_000,
-  // How many standard errors an error range reaches on each side of its share. The default is wide
-  // because the leaders are checked after every pair, which gives luck many chances.
-  range_width: RangeWidth = 4.0,
-  // Stop once this many contributors have error ranges wholly above all the others'. With 0, the
-  // run always goes on until its budget is spent.
-  leaders: Size = 1,
-  // The pairs to count before stopping for that, since a few may agree by luck, or miss a rare
-  // gain. With none, it's five for each contributor, or 30 if that's more. It isn't cut down to fit
-  // the budget, so a roster of more than 200 needs a larger budget to be separated.
-  min_pairs: Size? = none,
-  // An exact run needs `max_scores` to cover the roster's `price()`, and ignores the other options.
-  method: Method = :sampled,
-}
-
-// Says whether `max_scores` is below an exact run's price, or for another method, one pair's.
-pub spec fn Options.is_too_small_for(self, roster: Roster) -> Bool {
-  limit = @max_scores else return false
-  if @method is :exact { return limit < roster.beginning_count() <= Int.max_value() }
-  limit == 0 or limit < 2 * roster.names.size
-}
-
-// Why a run stopped.
-pub type Stop = separated | scores_spent | pairs_spent | exact
-
-pub data Report {
-  // One share for each contributor, in the roster's order.
-  shares: List<Share>,
-  // One share for each team, which is the sum of its members' shares.
-  teams: List<Share>,
-  stop: Stop,
-  empty_score: Int,
-  full_score: Int,
-  // How many orders were counted, including the reverses. In an exact report, it's the shares'
-  // common denominator, which depends only on the roster.
-  orders: Int,
-  subsets_scored: Int,
-  // Who was in each team, from the roster's `team_spans()`.
-  team_spans: List<Span>,
-}
-
-// Says whether the shares, as exact fractions, add up to the full score minus the empty score.
-pub spec fn Report.adds_up(self) -> Bool {
-  @orders > 0
-    and (every share in @shares { share.orders == @orders })
-    and @shares.sum(share => share.total) == @orders * (@full_score - @empty_score)
-}
-
-// Says whether the report has just the roster's teams, with the same members, and each one's share
-// is exactly the sum of its members'.
-pub spec fn Report.sums_teams(self, roster: Roster) -> Bool {
-  @shares.size == roster.names.size
-    and @teams.size == roster.teams.size
-    and @team_spans == roster.team_spans()
-    and every at, team in roster.teams {
-      @teams[at].name == team.name
-        and @teams[at].orders == @orders
-        and @teams[at].total == @shares[team.from..team.to].sum(share => share.total)
-    }
-}
-
-// Says whether each contributor's and each team's margin is `range_width` of its standard errors.
-pub spec fn Report.has_width(self, range_width: F64) -> Bool {
-  every share in @shares + @teams { identical(share.margin, range_width * share.standard_error) }
-}
-
-// Says whether the top `count` contributors have error ranges that nobody else's reaches.
-pub spec fn Report.separates(self, count: Int) -> Bool {
-  0 < count < @shares.size
-    and any last in @shares { shares.are_split_at(@shares, count, last.total) }
-}
-
-// Says whether the report has the pairs that `min_pairs` asks for, whether it's given or left out.
-pub spec fn Report.has_minimum(self, min_pairs: Size?) -> Bool {
-  match min_pairs {
-    some(given) => @orders >= 2 * given
-    none => @orders >= 2 * 30 and @orders >= 2 * 5 * @shares.size
-  }
-}
-
-// Says whether every standard error and margin is zero.
-pub spec fn Report.has_no_errors(self) -> Bool {
-  every share in @shares + @teams {
-    identical(share.standard_error, 0.0) and identical(share.margin, 0.0)
-  }
-}
-
-// Says whether the reason that the report gives for stopping is true.
-pub spec fn Report.stopped_rightly(self, options: Options) -> Bool {
-  match @stop {
-    :separated => @separates(options.leaders) and @has_minimum(options.min_pairs)
-    :scores_spent => options.max_scores is some(limit) and @subsets_scored >= limit
-    :pairs_spent => @orders >= 2 * options.max_pairs
-    :exact => options.method is not :sampled and @has_no_errors()
-  }
-}
-
-// Returns the share of the contributor or team with this name.
-pub fn Report.share(self, name: Str) -> Share? {
-  spec all = @shares + @teams
-  claim (result is none) == every share in all { share.name != name }
-  claim if result is some(found) {
-    found.name == name and any share in all { identical(share, found) }
-  }
-
-  @shares.first_where(share => share.name == name)
-    else @teams.first_where(team => team.name == name)
-}
-
-// Returns the contributors' shares, largest first. Ties keep the roster's order.
-pub fn Report.ranked(self) -> List<Share> {
-  claim is_permutation(result, @shares)
-  claim every at in 1..result.size { result[at - 1].total >= result[at].total }
-
-  @shares.sorted_by(share => -share.total)
-}
-
-// Says whether the shares' nearest whole numbers add up, in all and in each of the roster's teams.
-pub spec fn Report.adds_up_when_rounded(self, roster: Roster) -> Bool {
-  @sums_teams(roster)
-    and @sum_of_nearest(@shares) == @full_score - @empty_score
-    and every at, team in roster.teams {
-      @sum_of_nearest(@shares[team.from..team.to]) == rounding.nearest_to(@teams[at].total, @orders)
-    }
-}
-
-spec fn Report.sum_of_nearest(self, members: [Share]) -> Int {
-  members.sum(share => rounding.nearest_to(share.total, @orders))
-}
-
-// Returns the shares as whole numbers, which still add up, in all and in each team. Each is the one
-// nearest its fraction, with a tie going away from zero, unless those wouldn't add up. Then as few
-// contributors as possible are rounded the other way.
-//
-// Panics unless `roster` has the same contributors and teams as the one that gave this report, in
-// the same order, and the same contributors in each team.
-pub fn Report.whole_shares(self, roster: Roster) -> WholeShares uses nothing {
-  claim result.shares.size == @shares.size and result.teams.size == @teams.size
-  claim result.shares.sum(share => share.amount) == @full_score - @empty_score
-  claim result.sums_teams(roster)
-  claim every at, share in @shares {
-    rounding.is_within_one(result.shares[at].amount, share.total, share.orders)
-  }
-
-  claim every at, team in @teams {
-    rounding.is_within_one(result.teams[at].amount, team.total, team.orders)
-  }
-
-  claim if @adds_up_when_rounded(roster) {
-    every at, share in @shares {
-      result.shares[at].amount == rounding.nearest_to(share.total, @orders)
-    }
-  }
-
-  claim if @adds_up_when_rounded(roster) {
-    every at, team in @teams {
-      result.teams[at].amount == rounding.nearest_to(team.total, @orders)
-    }
-  }
-
-  // Nobody is billed who owes nothing, or paid who isn't owed.
-  claim every at, share in result.shares {
-    (if share.amount > 0 { @shares[at].total > 0 })
-      and if share.amount < 0 { @shares[at].total < 0 }
-  }
-
-  if not @could_come_from(roster) { panic("the report isn't one that this roster gave") }
-
-  if @nearest_amounts(roster) is some(amounts) { return whole.from_amounts(roster, amounts) }
-
-  fractions = Fractions { totals: @shares.map(share => share.total), orders: @orders }
-  whole.from_amounts(roster, fractions.apportion(roster))
-}
-
-// Returns the contributors' nearest whole numbers, or none if they and the teams' don't add up.
-fn Report.nearest_amounts(self, roster: Roster) -> List<i128>? {
-  proved require @orders > 0, @sums_teams(roster)
-  claim (result is not none) == @adds_up_when_rounded(roster)
-
-  amounts = @shares.map(share => rounding.nearest(share.total, @orders))
-  prove amounts.sum() == @sum_of_nearest(@shares)
-  if amounts.sum() != i128(@full_score) - @empty_score { return none }
-
-  team_amounts = sums.by_team(roster, amounts)
-  prove every at, team in roster.teams {
-    team_amounts[at] == @sum_of_nearest(@shares[team.from..team.to])
-  }
-
-  if team_amounts != @teams.map(team => rounding.nearest(team.total, @orders)) { return none }
-  amounts
-}
-
-// Says whether the report has the roster's names and teams, and adds up, in all and in each team.
-fn Report.could_come_from(self, roster: Roster) -> Bool {
-  claim result
-    == (@adds_up()
-      and @sums_teams(roster)
-      and every at, share in @shares { share.name == roster.names[at] })
-
-  running = RunningSums.new(@shares.map(share => share.total))
-  @shares.map(share => share.name) == roster.names
-    and @teams.map(team => team.name) == roster.teams.map(team => team.name)
-    and @team_spans == roster.team_spans()
-    and @orders > 0
-    and @shares.all(share => share.orders == @orders)
-    and @teams.all(team => team.orders == @orders)
-    and running.between(0, @shares.size) == @orders * (i128(@full_score) - @empty_score)
-    and every at, team in roster.teams { running.between(team.from, team.to) == @teams[at].total }
-}
 
 // `max_scores` has to be `needed`, to cover an exact run's price, or the first order and its
 // reverse on top of any other scores so far. The same sampler and options aren't refused with that
