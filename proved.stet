@@ -7,6 +7,7 @@ import ./credit {
 }
 import ./src/cache
 import ./src/orders
+import ./src/sampler as samplers
 import ./src/scoring
 
 data NoScore {}
@@ -19,7 +20,7 @@ pub fn keep_running(roster: Roster, runs: [Options], answers: [Int?], numbers: [
 
   var sampler = Sampler.new(roster), answered = 0, drawn = 0
   for options in runs {
-    invariant sampler.has_every_answer()
+    invariant samplers.has_every_answer(sampler)
 
     _ = sampler.run(
       _ => {
@@ -72,7 +73,7 @@ pub fn run_after<E>(
   }
 
   report = sampler.run(score, below, last_run)
-  proof credit.exact_report_follows_score(sampler, report, score)
+  proof samplers.exact_report_follows_score(sampler, report, score)
   report
 }
 
@@ -146,7 +147,7 @@ pub fn continued_with_valid_input(
   var sampler = Sampler.new(roster)
   for options in earlier_runs {
     // Only a failed score can leave an exact run half done.
-    invariant sampler.has_room_for_a_pair()
+    invariant samplers.has_room_for_a_pair(sampler)
 
     _ = sampler.run(score, below, options) catch _ { continue }
   }

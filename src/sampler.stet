@@ -1,0 +1,324 @@
+// Makes the runs of both methods, and keeps their scores and orders for the next.
+
+part budget
+
+import ./beginnings
+import ./cache { Cache }
+import ./gains
+import ./leaders
+import ./method { TooLargeForExact, choose_exact }
+import ./options as choices { Method, Options }
+import ./orders { BadRandomNumber }
+import ./pricing
+import ./pruning
+import ./report as reports { Report, Stop }
+import ./roster { Roster }
+import ./scoring
+import ./share as shares
+import ./subset as subsets { Subset }
+import ./sums
+import ./tally { Tally }
+import ./weights
+
+// An estimate that can be continued, with a larger budget or after the score function has failed.
+pub type Sampler {
+  roster: Roster,
+  cache: Cache,
+  tally: Tally,
+  // An order whose pair was interrupted. The next run finishes it, since drawing another would
+  // favor the orders that are cheap to score.
+  unfinished: List<Size>?,
+}
+  claim if @unfinished is some(order) { orders.is_allowed(@roster, order) }
+  claim beginnings.has_only_beginnings(@cache, @roster)
+  claim @tally.contributors.size == @roster.size()
+  claim @tally.sums_teams(@roster)
+  claim every index, series in @tally.contributors {
+    if @cache.shows_idle(index) { series.total == 0 }
+  }
+  claim if @tally.pairs == 0 {
+    @tally.total() == 0
+  } else {
+    @cache.explains(@roster, 2 * @tally.pairs, @tally.total())
+  }
+
+// Says whether each score that this has kept is the one that `score` gives. That's so for a new
+// sampler, and for one that has only been run with `score`.
+pub spec fn Sampler.agrees_with<E>(self, score: fn(Subset) -> Int fails E) -> Bool {
+  @cache.agrees_with(@roster, score)
+}
+
+// Says whether the sampler has each score that the score function has given during the current
+// call. It's for proved.stet, and isn't a method, since a `pub` method would be exported.
+pub spec fn has_every_answer(sampler: Sampler) -> Bool { sampler.cache.has_every_answer() }
+
+// Says whether the report has each contributor's mean gain over every allowed order, going by the
+// scores here, which are just those that the price counts.
+pub spec fn Sampler.confirms_exact(self, report: Report) -> Bool {
+  beginnings.has_every_beginning(@cache, @roster)
+    and report.subsets_scored == @roster.beginning_count()
+    and every index, share in report.shares {
+      weights.is_mean_gain(@roster, @cache, index, share.total, report.orders)
+    }
+}
+
+// If a sampler that's only been given `score` confirms a report, it has that function's mean gains.
+pub proof fn exact_report_follows_score<E>(
+  sampler: Sampler,
+  report: Report,
+  score: fn(Subset) -> Int fails E,
+) {
+  require sampler.agrees_with(score), report.adds_up(), report.sums_teams(sampler.roster)
+  claim every index, share in report.shares {
+    if sampler.confirms_exact(report) {
+      scoring.is_exact_share(sampler.roster, score, index, share.total, share.orders)
+    }
+  } by {
+    scoring.cache_speaks_for_mean(
+      sampler.cache, sampler.roster, score, index, share.total, share.orders,
+    )
+  }
+}
+
+pub fn Sampler.new(take roster: Roster) -> Sampler {
+  claim identical(result.roster, old roster)
+
+  Sampler { tally: Tally.new(roster), roster, cache: Cache.new(), unfinished: none }
+}
+
+// Like `estimate`, but carries on from this sampler's earlier runs, so `score` has to be the same
+// function each time. The limits in `options` are for all the runs together.
+pub fn Sampler.run<E>(
+  edit self,
+  score: fn(Subset) -> Int fails E,
+  below: fn(Int) -> Int,
+  options: Options = Options {},
+) -> Report fails BudgetTooSmall | TooLargeForExact | BadRandomNumber | E {
+  claim identical(@roster, old @roster)
+  claim if succeeds { result.adds_up() and result.shares.size == @roster.size() }
+  claim if succeeds { result.sums_teams(@roster) }
+  claim if succeeds {
+    every index, share in result.shares {
+      share.name == @roster.names[index] and if @cache.shows_idle(index) { share.total == 0 }
+    }
+  }
+
+  claim if succeeds { result.subsets_scored == @cache.scores.size }
+  claim if succeeds and result.stop is not :exact { result.orders == 2 * @tally.pairs }
+  claim if succeeds {
+    @cache.has_end_scores(@roster, result.empty_score, result.full_score)
+  }
+
+  claim if (old self).agrees_with(score) { @agrees_with(score) }
+  claim if succeeds and (old self).agrees_with(score) {
+    scoring.has_ends(@roster, score, result.empty_score, result.full_score)
+  }
+
+  claim if succeeds and (old self).agrees_with(score) {
+    every index, share in result.shares {
+      if scoring.is_idle(@roster, score, index) { share.total == 0 }
+    }
+  } by {
+    scoring.cache_speaks_for_score(@cache, @roster, score)
+  }
+
+  claim if succeeds { result.has_width(options.range_width) }
+  claim if succeeds { result.stopped_rightly(options) }
+  claim @cache.extends(old @cache) and @cache.kept_budget(old @cache, options.max_scores)
+  claim @tally.pairs <= max(options.max_pairs, old @tally.pairs)
+  claim if succeeds and result.stop is :exact { @confirms_exact(result) }
+  claim if succeeds and options.method is :exact { result.stop is :exact }
+
+  claim if has_room_for_a_pair(old self) {
+    (fails BudgetTooSmall) == options.is_too_small_for(@roster)
+  }
+
+  // What a refusal says is needed is enough for the next run.
+  claim if options.max_scores is some(limit) and (old self).is_enough(limit, options.method) {
+    never fails BudgetTooSmall
+  }
+
+  claim if fails BudgetTooSmall { needed } { @is_enough(needed, options.method) }
+
+  spec no_score_failed =
+    succeeds or fails BudgetTooSmall or fails TooLargeForExact or fails BadRandomNumber
+  claim if has_room_for_a_pair(old self) and no_score_failed { has_room_for_a_pair(self) }
+  claim if fails TooLargeForExact(_) { options.method is :exact }
+  claim if orders.are_in_range(below) { never fails BadRandomNumber }
+
+  // An exact run leaves the sampled orders alone, and one that's refused does nothing at all.
+  spec is_exact = options.method is :exact or (succeeds and result.stop is :exact)
+  spec is_refused = options.method is :exact and (fails BudgetTooSmall or fails TooLargeForExact)
+  claim if is_exact {
+    identical(@tally, old @tally) and @unfinished == old @unfinished
+  }
+
+  claim if is_exact { orders.draw never called } except [score]
+  claim if is_refused { identical(self, old self) }
+  claim if is_refused { cache.ask never called } except [score]
+
+  // No subset is scored twice, in this run or a later one, and each one counts toward the budget.
+  claim before cache.ask(_, asked, _) { (old @cache).has_yet_to_score(asked) } except [score]
+  claim @cache.has_every_answer() except [score]
+  claim if succeeds {
+    @cache.scores.size == old @cache.scores.size + cache.ask.calls.size
+  } except [score]
+
+  // `score` takes a Subset, so it can't be called behind the cache's back.
+  claim never uses subsets.Subset.new except [cache.ask, score, below]
+
+  if choose_exact(@roster, options) is some(denominator) { return @run_exact(denominator, score) }
+
+  if options.max_scores is some(limit) { @check_budget(limit, below) }
+
+  loop {
+    invariant @cache.extends(old @cache) and @cache.has_every_answer()
+    invariant if has_room_for_a_pair(old self) { has_room_for_a_pair(self) }
+
+    if @has_clear_leaders(options) {
+      report = @report(:separated, options)
+      proof leaders.shares_split_alike(
+        @tally.contributors, report.shares, options.leaders, options.range_width,
+      )
+      return report
+    }
+
+    if @tally.pairs >= options.max_pairs { return @report(:pairs_spent, options) }
+    if not @sample_pair(score, below, options.max_scores) { return @report(:scores_spent, options) }
+  }
+}
+
+fn Sampler.run_exact<E>(edit self, denominator: Int, score: fn(Subset) -> Int fails E) -> Report
+    fails E {
+  proved require denominator > 0, pricing.divides_evenly(pruning.pruned_root(@roster), denominator)
+  claim @cache.scores.size <= @roster.beginning_count() by {
+    beginnings.price_counts_the_beginnings(@cache, @roster)
+  }
+
+  claim @cache.extends(old @cache)
+  claim if (old self).agrees_with(score) { @agrees_with(score) }
+  claim if succeeds {
+    @cache.has_end_scores(@roster, result.empty_score, result.full_score)
+  }
+
+  claim if succeeds {
+    result.adds_up() and result.sums_teams(@roster) and @confirms_exact(result)
+  }
+
+  claim if succeeds {
+    every index, share in result.shares {
+      share.name == @roster.names[index] and if @cache.shows_idle(index) { share.total == 0 }
+    }
+  }
+
+  claim if succeeds { result.stop is :exact and result.has_no_errors() }
+  claim if succeeds { result.subsets_scored == @cache.scores.size }
+  claim before cache.ask(_, asked, _) { (old @cache).has_yet_to_score(asked) } except [score]
+  claim @cache.has_every_answer() except [score]
+  claim if succeeds {
+    @cache.scores.size == old @cache.scores.size + cache.ask.calls.size
+  } except [score]
+
+  beginnings.score_all(@roster, edit @cache, score)
+  proof beginnings.price_counts_the_beginnings(@cache, @roster)
+  @exact_report(weights.totals(@roster, denominator, @cache), denominator)
+}
+
+fn Sampler.exact_report(self, totals: [i128], denominator: Int) -> Report {
+  require totals.size == @roster.size()
+  claim result.sums_teams(@roster)
+  claim result.shares.sum(share => share.total) == totals.sum()
+
+  (empty_score, full_score) = @cache.end_scores(@roster)
+  team_totals = sums.by_team(@roster, totals)
+  Report {
+    shares: List.filled_by(@roster.size(), at => {
+      shares.exact(@roster.names[at], totals[at], denominator)
+    }),
+    teams: List.filled_by(@roster.teams.size, at => {
+      shares.exact(@roster.teams[at].name, team_totals[at], denominator)
+    }),
+    stop: :exact,
+    empty_score,
+    full_score,
+    orders: denominator,
+    subsets_scored: @cache.scores.size,
+    team_spans: @roster.team_spans(),
+  }
+}
+
+fn Sampler.has_clear_leaders(self, options: Options) -> Bool {
+  // Without teams, five pairs for each contributor put each one first ten times, on average.
+  min_pairs = options.min_pairs else max(5 * @roster.size(), 30)
+
+  // It takes two pairs to measure an error at all.
+  @tally.pairs >= max(min_pairs, 2)
+    and leaders.are_separated(@tally.contributors, options.leaders, options.range_width)
+}
+
+// Counts one more order and its reverse. Returns false, and counts neither, if the budget ends
+// first.
+fn Sampler.sample_pair<E>(
+  edit self,
+  score: fn(Subset) -> Int fails E,
+  below: fn(Int) -> Int,
+  max_scores: Size?,
+) -> Bool fails BadRandomNumber | E {
+  claim @cache.extends(old @cache) and @cache.kept_budget(old @cache, max_scores)
+  claim if (old self).agrees_with(score) { @agrees_with(score) }
+  claim @tally.pairs == old @tally.pairs + if succeeds and result { 1 } else { 0 }
+  claim if fails BadRandomNumber(_) { identical(@cache, old @cache) }
+  claim if orders.are_in_range(below) { never fails BadRandomNumber }
+  claim if succeeds and not result { max_scores is some(limit) and @cache.scores.size >= limit }
+  claim before cache.ask(_, asked, _) { (old @cache).has_yet_to_score(asked) } except [score]
+  claim @cache.has_every_answer() except [score]
+  claim if succeeds {
+    @cache.scores.size == old @cache.scores.size + cache.ask.calls.size
+  } except [score]
+
+  order = @next_order(below)
+  proof orders.reverse_is_allowed(@roster, order)
+
+  forward = gains.along(order, @roster, edit @cache, max_scores, score) else return false
+  backward =
+    gains.along(order.reversed(), @roster, edit @cache, max_scores, score) else return false
+  @tally.add_pair(@roster, forward, backward)
+  @unfinished = none
+  true
+}
+
+// Returns the order whose pair is to be counted next, and only draws it if it hasn't been drawn.
+fn Sampler.next_order(edit self, below: fn(Int) -> Int) -> List<Size> fails BadRandomNumber {
+  order = @unfinished.take() else orders.draw(@roster, below)
+  @unfinished = order
+  order
+}
+
+fn Sampler.report(self, stop: Stop, options: Options) -> Report {
+  require @tally.pairs > 0
+  claim result.adds_up() and result.shares.size == @roster.size()
+  claim result.sums_teams(@roster)
+  claim result.has_width(options.range_width)
+  claim result.subsets_scored == @cache.scores.size and result.orders == 2 * @tally.pairs
+  claim every index, share in result.shares {
+    share.name == @roster.names[index]
+      and shares.reports(share, @tally.contributors[index], options.range_width)
+  }
+
+  (empty_score, full_score) = @cache.end_scores(@roster)
+  width = options.range_width
+  Report {
+    shares: List.filled_by(@roster.size(), at => {
+      shares.from_series(@roster.names[at], @tally.contributors[at], width)
+    }),
+    teams: List.filled_by(@roster.teams.size, at => {
+      shares.from_series(@roster.teams[at].name, @tally.teams[at], width)
+    }),
+    stop,
+    empty_score,
+    full_score,
+    orders: 2 * @tally.pairs,
+    subsets_scored: @cache.scores.size,
+    team_spans: @roster.team_spans(),
+  }
+}
