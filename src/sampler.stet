@@ -14,7 +14,7 @@ import ./pruning
 import ./report as reports { Report, Stop }
 import ./roster { Roster }
 import ./scoring
-import ./share as shares
+import ./share as shares { Share }
 import ./subset as subsets { Subset }
 import ./sums
 import ./tally { Tally }
@@ -176,15 +176,17 @@ pub fn Sampler.run<E>(
     invariant if has_room_for_a_pair(old self) { has_room_for_a_pair(self) }
 
     if @has_clear_leaders(options) {
-      report = @report(:separated, options)
+      report = @sampled_report(:separated, options)
       proof leaders.shares_split_alike(
         @tally.contributors, report.shares, options.leaders, options.range_width,
       )
       return report
     }
 
-    if @tally.pairs >= options.max_pairs { return @report(:pairs_spent, options) }
-    if not @sample_pair(score, below, options.max_scores) { return @report(:scores_spent, options) }
+    if @tally.pairs >= options.max_pairs { return @sampled_report(:pairs_spent, options) }
+    if not @sample_pair(score, below, options.max_scores) {
+      return @sampled_report(:scores_spent, options)
+    }
   }
 }
 
@@ -222,29 +224,6 @@ fn Sampler.run_exact<E>(edit self, denominator: Int, score: fn(Subset) -> Int fa
   beginnings.score_all(@roster, edit @cache, score)
   proof beginnings.price_counts_the_beginnings(@cache, @roster)
   @exact_report(weights.totals(@roster, denominator, @cache), denominator)
-}
-
-fn Sampler.exact_report(self, totals: [i128], denominator: Int) -> Report {
-  require totals.size == @roster.size()
-  claim result.sums_teams(@roster)
-  claim result.shares.sum(share => share.total) == totals.sum()
-
-  (empty_score, full_score) = @cache.end_scores(@roster)
-  team_totals = sums.by_team(@roster, totals)
-  Report {
-    shares: List.filled_by(@roster.size(), at => {
-      shares.exact(@roster.names[at], totals[at], denominator)
-    }),
-    teams: List.filled_by(@roster.teams.size, at => {
-      shares.exact(@roster.teams[at].name, team_totals[at], denominator)
-    }),
-    stop: :exact,
-    empty_score,
-    full_score,
-    orders: denominator,
-    subsets_scored: @cache.scores.size,
-    team_spans: @roster.team_spans(),
-  }
 }
 
 fn Sampler.has_clear_leaders(self, options: Options) -> Bool {
@@ -294,7 +273,7 @@ fn Sampler.next_order(edit self, below: fn(Int) -> Int) -> List<Size> fails BadR
   order
 }
 
-fn Sampler.report(self, stop: Stop, options: Options) -> Report {
+fn Sampler.sampled_report(self, stop: Stop, options: Options) -> Report {
   require @tally.pairs > 0
   claim result.adds_up() and result.shares.size == @roster.size()
   claim result.sums_teams(@roster)
@@ -305,19 +284,50 @@ fn Sampler.report(self, stop: Stop, options: Options) -> Report {
       and shares.reports(share, @tally.contributors[index], options.range_width)
   }
 
+  contributors = List.filled_by(@roster.size(), at => {
+    shares.from_series(@roster.names[at], @tally.contributors[at], options.range_width)
+  })
+
+  teams = List.filled_by(@roster.teams.size, at => {
+    shares.from_series(@roster.teams[at].name, @tally.teams[at], options.range_width)
+  })
+
+  @report_of(contributors, teams, stop, 2 * @tally.pairs)
+}
+
+fn Sampler.exact_report(self, totals: [i128], denominator: Int) -> Report {
+  require totals.size == @roster.size()
+  claim result.sums_teams(@roster)
+  claim result.shares.sum(share => share.total) == totals.sum()
+
+  team_totals = sums.by_team(@roster, totals)
+  contributors = List.filled_by(@roster.size(), at => {
+    shares.exact(@roster.names[at], totals[at], denominator)
+  })
+
+  teams = List.filled_by(@roster.teams.size, at => {
+    shares.exact(@roster.teams[at].name, team_totals[at], denominator)
+  })
+
+  @report_of(contributors, teams, :exact, denominator)
+}
+
+// Adds what a report has whatever the method.
+fn Sampler.report_of(
+  self,
+  take contributors: List<Share>,
+  take teams: List<Share>,
+  stop: Stop,
+  order_count: Int,
+) -> Report {
   (empty_score, full_score) = @cache.end_scores(@roster)
-  width = options.range_width
   Report {
-    shares: List.filled_by(@roster.size(), at => {
-      shares.from_series(@roster.names[at], @tally.contributors[at], width)
-    }),
-    teams: List.filled_by(@roster.teams.size, at => {
-      shares.from_series(@roster.teams[at].name, @tally.teams[at], width)
-    }),
+    shares: contributors,
+    teams,
     stop,
     empty_score,
     full_score,
-    orders: 2 * @tally.pairs,
+    orders: order_count,
     subsets_scored: @cache.scores.size,
     team_spans: @roster.team_spans(),
   }
