@@ -146,8 +146,8 @@ pub fn continued_with_valid_input(
 
   var sampler = Sampler.new(roster)
   for options in earlier_runs {
-    // Only a failed score can leave an exact run half done.
-    invariant samplers.has_room_for_a_pair(sampler)
+    // Only a failed score can leave a sampler half started.
+    invariant not samplers.is_half_started(sampler)
 
     _ = sampler.run(score, below, options) catch _ { continue }
   }

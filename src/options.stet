@@ -1,5 +1,6 @@
 // What a caller can ask of a run.
 
+import ./pricing
 import ./roster { Roster }
 
 pub type PairLimit = Int where it >= 1
@@ -32,9 +33,10 @@ pub data Options {
   method: Method = :sampled,
 }
 
-// Says whether `max_scores` is below an exact run's price, or for another method, one pair's.
+// Says whether a new sampler refuses these options with BudgetTooSmall. `max_scores` has to cover
+// an exact run's price, or for another method, one pair's.
 pub spec fn Options.is_too_small_for(self, roster: Roster) -> Bool {
   limit = @max_scores else return false
   if @method is :exact { return limit < roster.beginning_count() <= Int.max_value() }
-  limit == 0 or limit < 2 * roster.names.size
+  limit < pricing.subsets_in_a_pair(roster)
 }

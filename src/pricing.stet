@@ -19,6 +19,10 @@ pub spec fn subsets_among(parts: [Node]) -> Int {
   2 * subsets_among(parts[..last]) + choices(last) * (subset_count(parts[last]) - 2)
 }
 
+// The subsets in an order and its reverse, which have only the empty and the full one in common.
+// That's two for each contributor, or one for an empty roster.
+pub spec fn subsets_in_a_pair(roster: Roster) -> Int { max(2 * roster.names.size, 1) }
+
 // The number of ways to choose some of `count` parts.
 pub spec fn choices(count: Int) -> Int {
   claim result >= 1

@@ -25,11 +25,12 @@ pub type Sampler {
   roster: Roster,
   cache: Cache,
   tally: Tally,
-  // An order whose pair was interrupted. The next run finishes it, since drawing another would
-  // favor the orders that are cheap to score.
-  unfinished: List<Size>?,
+  // An order that has been drawn, and whose pair hasn't been counted. A run leaves one here if it's
+  // interrupted, or if it's refused after drawing one to see what it needs. The next run uses it,
+  // since drawing another would favor the orders that are cheap to score.
+  pending_order: List<Size>?,
 }
-  claim if @unfinished is some(order) { orders.is_allowed(@roster, order) }
+  claim if @pending_order is some(order) { orders.is_allowed(@roster, order) }
   claim beginnings.has_only_beginnings(@cache, @roster)
   claim @tally.contributors.size == @roster.size()
   claim @tally.sums_teams(@roster)
@@ -83,7 +84,7 @@ pub proof fn exact_report_follows_score<E>(
 pub fn Sampler.new(take roster: Roster) -> Sampler {
   claim identical(result.roster, old roster)
 
-  Sampler { tally: Tally.new(roster), roster, cache: Cache.new(), unfinished: none }
+  Sampler { tally: Tally.new(roster), roster, cache: Cache.new(), pending_order: none }
 }
 
 // Like `estimate`, but carries on from this sampler's earlier runs, so `score` has to be the same
@@ -129,20 +130,21 @@ pub fn Sampler.run<E>(
   claim if succeeds and result.stop is :exact { @confirms_exact(result) }
   claim if succeeds and options.method is :exact { result.stop is :exact }
 
-  claim if has_room_for_a_pair(old self) {
+  claim if not is_half_started(old self) {
     (fails BudgetTooSmall) == options.is_too_small_for(@roster)
   }
 
   // What a refusal says is needed is enough for the next run.
-  claim if options.max_scores is some(limit) and (old self).is_enough(limit, options.method) {
+  claim if options.max_scores is some(limit)
+      and (old self).is_sure_to_accept(limit, options.method) {
     never fails BudgetTooSmall
   }
 
-  claim if fails BudgetTooSmall { needed } { @is_enough(needed, options.method) }
+  claim if fails BudgetTooSmall { needed } { @is_sure_to_accept(needed, options.method) }
 
   spec no_score_failed =
     succeeds or fails BudgetTooSmall or fails TooLargeForExact or fails BadRandomNumber
-  claim if has_room_for_a_pair(old self) and no_score_failed { has_room_for_a_pair(self) }
+  claim if not is_half_started(old self) and no_score_failed { not is_half_started(self) }
   claim if fails TooLargeForExact(_) { options.method is :exact }
   claim if orders.are_in_range(below) { never fails BadRandomNumber }
 
@@ -150,7 +152,7 @@ pub fn Sampler.run<E>(
   spec is_exact = options.method is :exact or (succeeds and result.stop is :exact)
   spec is_refused = options.method is :exact and (fails BudgetTooSmall or fails TooLargeForExact)
   claim if is_exact {
-    identical(@tally, old @tally) and @unfinished == old @unfinished
+    identical(@tally, old @tally) and @pending_order == old @pending_order
   }
 
   claim if is_exact { orders.draw never called } except [score]
@@ -169,11 +171,11 @@ pub fn Sampler.run<E>(
 
   if choose_exact(@roster, options) is some(denominator) { return @run_exact(denominator, score) }
 
-  if options.max_scores is some(limit) { @check_budget(limit, below) }
+  if options.max_scores is some(limit) { @check_budget_drawing_if_needed(limit, below) }
 
   loop {
     invariant @cache.extends(old @cache) and @cache.has_every_answer()
-    invariant if has_room_for_a_pair(old self) { has_room_for_a_pair(self) }
+    invariant if not is_half_started(old self) { not is_half_started(self) }
 
     if @has_clear_leaders(options) {
       report = @sampled_report(:separated, options)
@@ -255,22 +257,26 @@ fn Sampler.sample_pair<E>(
     @cache.scores.size == old @cache.scores.size + cache.ask.calls.size
   } except [score]
 
-  order = @next_order(below)
+  order = @pending_or_drawn_order(below)
   proof orders.reverse_is_allowed(@roster, order)
 
   forward = gains.along(order, @roster, edit @cache, max_scores, score) else return false
   backward =
     gains.along(order.reversed(), @roster, edit @cache, max_scores, score) else return false
   @tally.add_pair(@roster, forward, backward)
-  @unfinished = none
+  @pending_order = none
   true
 }
 
-// Returns the order whose pair is to be counted next, and only draws it if it hasn't been drawn.
-fn Sampler.next_order(edit self, below: fn(Int) -> Int) -> List<Size> fails BadRandomNumber {
-  order = @unfinished.take() else orders.draw(@roster, below)
-  @unfinished = order
-  order
+// Returns the order whose pair is to be counted next. It stays pending until that's done, so it
+// isn't lost however the run ends.
+fn Sampler.pending_or_drawn_order(edit self, below: fn(Int) -> Int) -> List<Size>
+    fails BadRandomNumber {
+  if @pending_order is some(pending) { return pending }
+
+  drawn = orders.draw(@roster, below)
+  @pending_order = drawn
+  drawn
 }
 
 fn Sampler.sampled_report(self, stop: Stop, options: Options) -> Report {

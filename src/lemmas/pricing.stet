@@ -4,7 +4,7 @@ part of pricing
 
 // A budget that covers the price also covers an order and its reverse.
 pub proof fn price_covers_a_pair(roster: Roster) {
-  claim roster.beginning_count() >= max(2 * roster.names.size, 1)
+  claim roster.beginning_count() >= subsets_in_a_pair(roster)
 
   pruning.pruned_root_has_everyone(roster)
   if pruning.pruned_root(roster) is :team(parts) { everyone_costs_two(parts) }
