@@ -73,11 +73,10 @@ pub fn score_all<E>(roster: Roster, edit cache: Cache, score: fn(Subset) -> Int 
   claim if has_only_beginnings(old cache, roster) { has_only_beginnings(cache, roster) }
   claim if succeeds { has_every_beginning(cache, roster) }
   claim if (old cache).agrees_with(roster, score) { cache.agrees_with(roster, score) }
+
+  // No subset is scored twice.
   claim before caches.ask(_, asked, _) { (old cache).has_yet_to_score(asked) } except [score]
-  claim cache.has_every_answer() except [score]
-  claim if succeeds {
-    cache.scores.size == old cache.scores.size + caches.ask.calls.size
-  } except [score]
+  claim cache.has_recorded_each_score(old cache, succeeds) except [score]
 
   proof reaches_just_the_beginnings(roster)
   score_from(roster.nobody, [pruning.tree_of(roster)], [], roster, edit cache, score)
@@ -107,11 +106,10 @@ fn score_from<E>(
   }
 
   claim if (old cache).agrees_with(roster, score) { cache.agrees_with(roster, score) }
+
+  // No subset is scored twice.
   claim before caches.ask(_, asked, _) { (old cache).has_yet_to_score(asked) } except [score]
-  claim cache.has_every_answer() except [score]
-  claim if succeeds {
-    cache.scores.size == old cache.scores.size + caches.ask.calls.size
-  } except [score]
+  claim cache.has_recorded_each_score(old cache, succeeds) except [score]
 
   if parts.last() is some(part) {
     rest = parts[..parts.size - 1]

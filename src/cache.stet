@@ -16,9 +16,20 @@ pub spec fn Cache.kept_budget(self, earlier: Cache, max_scores: Size?) -> Bool {
   if max_scores is some(limit) { @scores.size <= max(limit, earlier.scores.size) }
 }
 
+// That no subset is scored twice takes two claims, which each function between `Sampler.run` and
+// `Cache.score` makes for its callers. Before each `ask`, the cache `has_yet_to_score` that subset,
+// which covers this call. At the end it `has_recorded_each_score`, which covers later ones. They
+// can't be one claim, since a `before` has to have a line of its own.
+
 // Says whether the subset is neither in this cache, nor has been scored during the current call.
 pub spec fn Cache.has_yet_to_score(self, subset: Mask) -> Bool {
   not @scores.has(subset) and ask(mask: subset) never returned _
+}
+
+// Says whether this has each score that was given during the current call, which began with
+// `earlier`. Unless the call failed, each `ask` has also spent just one of the budget.
+pub spec fn Cache.has_recorded_each_score(self, earlier: Cache, has_succeeded: Bool) -> Bool {
+  @has_every_answer() and if has_succeeded { @scores.size == earlier.scores.size + ask.calls.size }
 }
 
 // Says whether this has each score that the score function has given during the current call.

@@ -30,11 +30,9 @@ pub fn along<E>(
     }
   }
 
+  // No subset is scored twice.
   claim before caches.ask(_, asked, _) { (old cache).has_yet_to_score(asked) } except [score]
-  claim cache.has_every_answer() except [score]
-  claim if succeeds {
-    cache.scores.size == old cache.scores.size + caches.ask.calls.size
-  } except [score]
+  claim cache.has_recorded_each_score(old cache, succeeds) except [score]
 
   // Contributors join in this order and no other.
   claim before caches.ask(_, asked, _) {

@@ -161,10 +161,7 @@ pub fn Sampler.run<E>(
 
   // No subset is scored twice, in this run or a later one, and each one counts toward the budget.
   claim before cache.ask(_, asked, _) { (old @cache).has_yet_to_score(asked) } except [score]
-  claim @cache.has_every_answer() except [score]
-  claim if succeeds {
-    @cache.scores.size == old @cache.scores.size + cache.ask.calls.size
-  } except [score]
+  claim @cache.has_recorded_each_score(old @cache, succeeds) except [score]
 
   // `score` takes a Subset, so it can't be called behind the cache's back.
   claim never uses subsets.Subset.new except [cache.ask, score, below]
@@ -217,11 +214,10 @@ fn Sampler.run_exact<E>(edit self, denominator: Int, score: fn(Subset) -> Int fa
 
   claim if succeeds { result.stop is :exact and result.has_no_errors() }
   claim if succeeds { result.subsets_scored == @cache.scores.size }
+
+  // No subset is scored twice.
   claim before cache.ask(_, asked, _) { (old @cache).has_yet_to_score(asked) } except [score]
-  claim @cache.has_every_answer() except [score]
-  claim if succeeds {
-    @cache.scores.size == old @cache.scores.size + cache.ask.calls.size
-  } except [score]
+  claim @cache.has_recorded_each_score(old @cache, succeeds) except [score]
 
   beginnings.score_all(@roster, edit @cache, score)
   proof beginnings.price_counts_the_beginnings(@cache, @roster)
@@ -251,11 +247,10 @@ fn Sampler.sample_pair<E>(
   claim if fails BadRandomNumber(_) { identical(@cache, old @cache) }
   claim if orders.are_in_range(below) { never fails BadRandomNumber }
   claim if succeeds and not result { max_scores is some(limit) and @cache.scores.size >= limit }
+
+  // No subset is scored twice.
   claim before cache.ask(_, asked, _) { (old @cache).has_yet_to_score(asked) } except [score]
-  claim @cache.has_every_answer() except [score]
-  claim if succeeds {
-    @cache.scores.size == old @cache.scores.size + cache.ask.calls.size
-  } except [score]
+  claim @cache.has_recorded_each_score(old @cache, succeeds) except [score]
 
   order = @pending_or_drawn_order(below)
   proof orders.reverse_is_allowed(@roster, order)
