@@ -69,6 +69,13 @@ pub spec fn Report.sums_teams(self, roster: Roster) -> Bool {
     }
 }
 
+// Says whether the report has the roster's names and teams, and adds up, in all and in each team.
+internal spec fn Report.describes(self, roster: Roster) -> Bool {
+  @adds_up()
+    and @sums_teams(roster)
+    and every at, share in @shares { share.name == roster.names[at] }
+}
+
 // Says whether each contributor's and each team's margin is `range_width` of its standard errors.
 pub spec fn Report.has_width(self, range_width: F64) -> Bool {
   every share in @shares + @teams { identical(share.margin, range_width * share.standard_error) }

@@ -63,6 +63,20 @@ pub spec fn Sampler.confirms_exact(self, report: Report) -> Bool {
     }
 }
 
+// Says whether the report's counts, end scores, zeros and any exact means are this sampler's.
+spec fn Sampler.backs(self, report: Report) -> Bool {
+  report.subsets_scored == @cache.scores.size
+    and @cache.has_end_scores(@roster, report.empty_score, report.full_score)
+    and (every index, share in report.shares {
+      if @cache.shows_idle(index) { share.total == 0 }
+    })
+    and if report.stop is :exact {
+      @confirms_exact(report)
+    } else {
+      report.orders == 2 * @tally.pairs
+    }
+}
+
 // If a sampler that's only been given `score` confirms a report, it has that function's mean gains.
 pub proof fn exact_report_follows_score<E>(
   sampler: Sampler,
@@ -95,76 +109,54 @@ pub fn Sampler.run<E>(
   below: fn(Int) -> Int,
   options: Options = Options {},
 ) -> Report fails BudgetTooSmall | TooLargeForExact | BadRandomNumber | E {
+  // The report adds up, and says what the sampler holds.
   claim identical(@roster, old @roster)
-  claim if succeeds { result.adds_up() and result.shares.size == @roster.size() }
-  claim if succeeds { result.sums_teams(@roster) }
-  claim if succeeds {
-    every index, share in result.shares {
-      share.name == @roster.names[index] and if @cache.shows_idle(index) { share.total == 0 }
-    }
-  }
+  claim if succeeds { result.describes(@roster) and @backs(result) }
 
-  claim if succeeds { result.subsets_scored == @cache.scores.size }
-  claim if succeeds and result.stop is not :exact { result.orders == 2 * @tally.pairs }
-  claim if succeeds {
-    @cache.has_end_scores(@roster, result.empty_score, result.full_score)
-  }
-
+  // If the sampler has only had this score function, the report is true of that too.
   claim if (old self).agrees_with(score) { @agrees_with(score) }
-  claim if succeeds and (old self).agrees_with(score) {
-    scoring.has_ends(@roster, score, result.empty_score, result.full_score)
-  }
-
-  claim if succeeds and (old self).agrees_with(score) {
-    every index, share in result.shares {
-      if scoring.is_idle(@roster, score, index) { share.total == 0 }
-    }
-  } by {
+  claim if succeeds and (old self).agrees_with(score) { scoring.backs(@roster, score, result) } by {
     scoring.cache_speaks_for_score(@cache, @roster, score)
   }
 
-  claim if succeeds { result.has_width(options.range_width) }
-  claim if succeeds { result.stopped_rightly(options) }
+  // The run keeps its budget, and stops for the reason that it gives.
   claim @cache.extends(old @cache) and @cache.kept_budget(old @cache, options.max_scores)
   claim @tally.pairs <= max(options.max_pairs, old @tally.pairs)
-  claim if succeeds and result.stop is :exact { @confirms_exact(result) }
-  claim if succeeds and options.method is :exact { result.stop is :exact }
+  claim if succeeds {
+    result.stopped_rightly(options) and result.has_width(options.range_width)
+  }
 
+  // No subset is scored twice. `score` takes a Subset, so it's only called through the cache.
+  claim before cache.ask(_, asked, _) { (old @cache).has_yet_to_score(asked) } except [score]
+  claim @cache.has_recorded_each_score(old @cache, succeeds) except [score]
+  claim never uses subsets.Subset.new except [cache.ask, score, below]
+
+  // Valid input isn't refused, as long as no score has failed.
+  spec is_refused = fails BudgetTooSmall or fails TooLargeForExact
+  claim if fails TooLargeForExact(_) { options.method is :exact }
+  claim if orders.are_in_range(below) { never fails BadRandomNumber }
   claim if not is_half_started(old self) {
     (fails BudgetTooSmall) == options.is_too_small_for(@roster)
+      and if succeeds or is_refused or fails BadRandomNumber(_) { not is_half_started(self) }
   }
 
   // What a refusal says is needed is enough for the next run.
+  claim if fails BudgetTooSmall { needed } { @is_sure_to_accept(needed, options.method) }
   claim if options.max_scores is some(limit)
       and (old self).is_sure_to_accept(limit, options.method) {
     never fails BudgetTooSmall
   }
 
-  claim if fails BudgetTooSmall { needed } { @is_sure_to_accept(needed, options.method) }
-
-  spec no_score_failed =
-    succeeds or fails BudgetTooSmall or fails TooLargeForExact or fails BadRandomNumber
-  claim if not is_half_started(old self) and no_score_failed { not is_half_started(self) }
-  claim if fails TooLargeForExact(_) { options.method is :exact }
-  claim if orders.are_in_range(below) { never fails BadRandomNumber }
-
   // An exact run leaves the sampled orders alone, and one that's refused does nothing at all.
   spec is_exact = options.method is :exact or (succeeds and result.stop is :exact)
-  spec is_refused = options.method is :exact and (fails BudgetTooSmall or fails TooLargeForExact)
+  claim if is_exact and succeeds { result.stop is :exact }
   claim if is_exact {
     identical(@tally, old @tally) and @pending_order == old @pending_order
   }
 
   claim if is_exact { orders.draw never called } except [score]
-  claim if is_refused { identical(self, old self) }
-  claim if is_refused { cache.ask never called } except [score]
-
-  // No subset is scored twice, in this run or a later one, and each one counts toward the budget.
-  claim before cache.ask(_, asked, _) { (old @cache).has_yet_to_score(asked) } except [score]
-  claim @cache.has_recorded_each_score(old @cache, succeeds) except [score]
-
-  // `score` takes a Subset, so it can't be called behind the cache's back.
-  claim never uses subsets.Subset.new except [cache.ask, score, below]
+  claim if is_exact and is_refused { identical(self, old self) }
+  claim if is_exact and is_refused { cache.ask never called } except [score]
 
   if choose_exact(@roster, options) is some(denominator) { return @run_exact(denominator, score) }
 
@@ -198,22 +190,8 @@ fn Sampler.run_exact<E>(edit self, denominator: Int, score: fn(Subset) -> Int fa
 
   claim @cache.extends(old @cache)
   claim if (old self).agrees_with(score) { @agrees_with(score) }
-  claim if succeeds {
-    @cache.has_end_scores(@roster, result.empty_score, result.full_score)
-  }
-
-  claim if succeeds {
-    result.adds_up() and result.sums_teams(@roster) and @confirms_exact(result)
-  }
-
-  claim if succeeds {
-    every index, share in result.shares {
-      share.name == @roster.names[index] and if @cache.shows_idle(index) { share.total == 0 }
-    }
-  }
-
+  claim if succeeds { result.describes(@roster) and @backs(result) }
   claim if succeeds { result.stop is :exact and result.has_no_errors() }
-  claim if succeeds { result.subsets_scored == @cache.scores.size }
 
   // No subset is scored twice.
   claim before cache.ask(_, asked, _) { (old @cache).has_yet_to_score(asked) } except [score]

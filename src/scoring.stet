@@ -5,6 +5,7 @@ import ./cache { Cache, gives }
 import ./means
 import ./orders
 import ./pruning
+import ./report { Report }
 import ./roster { Roster }
 import ./subset { Subset }
 import ./weights
@@ -36,6 +37,15 @@ pub spec fn has_ends<E>(
 ) -> Bool {
   gives(score, Subset.new(roster, roster.nobody), empty)
     and gives(score, Subset.new(roster, roster.everyone), full)
+}
+
+// Says whether the report has `score`'s end scores, and gives zero to each contributor that never
+// changes it.
+pub spec fn backs<E>(roster: Roster, score: fn(Subset) -> Int fails E, report: Report) -> Bool {
+  has_ends(roster, score, report.empty_score, report.full_score)
+    and every index, share in report.shares {
+      if is_idle(roster, score, index) { share.total == 0 }
+    }
 }
 
 // Says whether `total / denominator` is the mean of what the contributor adds on joining, over

@@ -94,10 +94,7 @@ pub fn Report.whole_shares(self, roster: Roster) -> WholeShares uses nothing {
 
 // Says whether the report has the roster's names and teams, and adds up, in all and in each team.
 fn Report.could_come_from(self, roster: Roster) -> Bool {
-  claim result
-    == (@adds_up()
-      and @sums_teams(roster)
-      and every at, share in @shares { share.name == roster.names[at] })
+  claim result == @describes(roster)
 
   running = RunningSums.new(@shares.map(share => share.total))
   @shares.map(share => share.name) == roster.names
