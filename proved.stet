@@ -12,29 +12,35 @@ import ./src/scoring
 
 data NoScore {}
 
-// Continues one sampler for any number of runs, however each of them ends. The score function
-// gives `answers` in turn, and fails at a none. The random numbers are `numbers`, in range or not.
-pub fn keep_running(roster: Roster, runs: [Options], answers: [Int?], numbers: [Int]) {
+// Stands in for any score function and random numbers, in one run. The score function gives
+// `answers` in turn, and fails at a none. The random numbers are `numbers`, in range or not.
+pub data StandIns { answers: List<Int?>, numbers: List<Int> }
+
+fn run_with(edit sampler: Sampler, options: Options, stand_ins: StandIns) -> Report {
+  var answered = 0, drawn = 0
+  sampler.run(
+    _ => {
+      answered += 1
+      stand_ins.answers[answered - 1] else fail NoScore {}
+    },
+    _ => {
+      drawn += 1
+      stand_ins.numbers[drawn - 1]
+    },
+    options,
+  )
+}
+
+// Continues one sampler for any number of runs, however each of them ends.
+pub fn keep_running(roster: Roster, runs: [(Options, StandIns)]) {
   // No subset is scored twice, in all of the runs together.
   claim before cache.ask(_, asked, _) { cache.ask(mask: asked) never returned _ }
 
-  var sampler = Sampler.new(roster), answered = 0, drawn = 0
-  for options in runs {
+  var sampler = Sampler.new(roster)
+  for (options, stand_ins) in runs {
     invariant samplers.has_every_answer(sampler)
 
-    _ = sampler.run(
-      _ => {
-        answered += 1
-        answers[answered - 1] else fail NoScore {}
-      },
-      _ => {
-        drawn += 1
-        numbers[drawn - 1]
-      },
-      options,
-    ) catch _ {
-      continue
-    }
+    _ = run_with(edit sampler, options, stand_ins) catch _ { continue }
   }
 }
 
@@ -156,33 +162,18 @@ pub fn continued_with_valid_input(
 }
 
 // Retries once with the budget that a refusal names, which is then never refused, whatever the
-// sampler has been through. The scores and the random numbers are as in `keep_running`.
+// sampler has been through.
 pub fn retry_with_needed(
   edit sampler: Sampler,
   options: Options,
-  answers: [Int?],
-  numbers: [Int],
+  first: StandIns,
+  second: StandIns,
 ) -> Report fails BudgetTooSmall | TooLargeForExact | BadRandomNumber | NoScore {
   claim never fails BudgetTooSmall
 
-  run_with(edit sampler, options, answers, numbers) catch BudgetTooSmall { needed } {
-    run_with(edit sampler, Options { ..options, max_scores: needed }, answers, numbers)
+  run_with(edit sampler, options, first) catch BudgetTooSmall { needed } {
+    run_with(edit sampler, Options { ..options, max_scores: needed }, second)
   }
-}
-
-fn run_with(edit sampler: Sampler, options: Options, answers: [Int?], numbers: [Int]) -> Report {
-  var answered = 0, drawn = 0
-  sampler.run(
-    _ => {
-      answered += 1
-      answers[answered - 1] else fail NoScore {}
-    },
-    _ => {
-      drawn += 1
-      numbers[drawn - 1]
-    },
-    options,
-  )
 }
 
 // With `min_pairs` left out, no run is separated before it has 30 pairs, and five for each

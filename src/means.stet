@@ -4,7 +4,7 @@ part lemmas/listing, lemmas/means
 
 import ./cache { Cache }
 import ./mask { Mask, adding_in_any_order, adding_in_two_steps }
-import ./orders as allowed { are_adjacent_at, stays_together }
+import ./orders as allowed { are_adjacent_at, stays_together, widening }
 import ./pruning { are_pruned, is_pruned }
 import ./roster { Node, Roster, contributors_of }
 

@@ -144,15 +144,10 @@ internal spec fn Roster.fits(self, mask: Mask) -> Bool {
   }
 }
 
-spec fn are_distinct(names: [Text]) -> Bool {
-  every later in 0..names.size {
-    every earlier in 0..later { names[earlier] != names[later] }
-  }
-}
-
 // Makes a roster of contributors and nested teams, which all need different names.
 pub fn Roster.new(members: [Member]) -> Roster fails DuplicateName {
-  claim succeeds == are_distinct(names_in(members) + teams_in(members).map(team => team.name()))
+  claim succeeds
+    == (names_in(members) + teams_in(members).map(team => team.name())).all_distinct(name => name)
   claim if succeeds { result.matches(members) }
 
   var names = List<Text>(), teams = List<Team>()
@@ -181,7 +176,7 @@ pub fn Roster.new(members: [Member]) -> Roster fails DuplicateName {
 }
 
 fn refuse_repeats(names: [Text]) fails DuplicateName {
-  claim succeeds == are_distinct(names)
+  claim succeeds == names.all_distinct(name => name)
 
   var seen = Set<Text>()
   for name in names {
@@ -191,7 +186,7 @@ fn refuse_repeats(names: [Text]) fails DuplicateName {
 
 // Makes a roster with no teams.
 pub fn Roster.flat(names: [Text]) -> Roster fails DuplicateName {
-  claim succeeds == are_distinct(names)
+  claim succeeds == names.all_distinct(name => name)
   claim if succeeds { result.names == names and result.teams.is_empty() }
 
   Roster.new(names.map(name => Member.one(name)))

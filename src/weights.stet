@@ -6,7 +6,7 @@ part lemmas/weights
 import ./cache { Cache }
 import ./mask { Mask, adding_in_two_steps, same_members_are_equal }
 import ./means { arrangements, gain_over, led_by, node_count, orders_of, worth }
-import ./pricing { divides_evenly, divides_exactly }
+import ./pricing { divides_evenly }
 import ./pruning
 import ./roster { Node, Roster, contributors_of, last_part_comes_last }
 

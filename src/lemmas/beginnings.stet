@@ -463,6 +463,6 @@ proof fn joining_splits_no_team(node: Node, order: [Int], more: [Int]) {
   require stays_together(node, order)
   claim stays_together(node, order + more) and stays_together(node, more + order)
 
-  means.widening(node, order + more, 0, order.size)
-  means.widening(node, more + order, more.size, more.size + order.size)
+  orders.widening(node, order + more, 0, order.size)
+  orders.widening(node, more + order, more.size, more.size + order.size)
 }

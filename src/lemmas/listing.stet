@@ -205,12 +205,3 @@ proof fn narrowing(node: Node, order: [Int], from: Int, to: Int) {
     }
   }
 }
-
-pub proof fn widening(node: Node, order: [Int], from: Int, to: Int) {
-  require 0 <= from <= to <= order.size, stays_together(node, order[from..to])
-  claim stays_together(node, order)
-
-  if node is :team(parts) {
-    prove every part in parts { stays_together(part, order) } by { widening(part, order, from, to) }
-  }
-}

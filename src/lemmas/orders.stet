@@ -46,18 +46,17 @@ proof fn one_more_part(parts: [Node], done: Int, start: Int, order: [Int], longe
 
   prove longer[start..] == order[start..] + longer[order.size..]
   prove every part in parts[..done] { stays_together(part, longer) } by {
-    appending_splits_no_team(part, order, longer)
+    widening(part, longer, 0, order.size)
   }
 }
 
-proof fn appending_splits_no_team(node: Node, order: [Int], longer: [Int]) {
-  require stays_together(node, order), order.is_prefix_of(longer)
-  claim stays_together(node, longer)
+// Adding contributors before or after a stretch splits no team in it.
+pub proof fn widening(node: Node, order: [Int], from: Int, to: Int) {
+  require 0 <= from <= to <= order.size, stays_together(node, order[from..to])
+  claim stays_together(node, order)
 
   if node is :team(parts) {
-    prove every part in parts { stays_together(part, longer) } by {
-      appending_splits_no_team(part, order, longer)
-    }
+    prove every part in parts { stays_together(part, order) } by { widening(part, order, from, to) }
   }
 }
 

@@ -87,8 +87,3 @@ proof fn multiple_divides_evenly(node: Node, weight: Int, times: Int) {
     }
   }
 }
-
-pub proof fn divides_exactly(number: Int, divisor: Int, quotient: Int) {
-  require divisor > 0, number == quotient * divisor
-  claim number % divisor == 0 and number / divisor == quotient
-}
