@@ -43,4 +43,5 @@ Exact runs:
 
 Shares:
 - A share is printed to the nearest hundredth of its exact fraction. A tie goes away from zero, and 0.00 has no sign.
+- A `Share` that's built by hand needs at least one order.
 - Where the nearest whole numbers don't add up, the whole shares are those that keep rules 1 and 10 and move the fewest contributors off their nearest numbers, then the fewest teams, then leave the contributors closest to their fractions in total, and then move those listed first. Teams with the same members count once there, and a team of one contributor doesn't count.
