@@ -111,7 +111,8 @@ pub fn Sampler.run<E>(
 ) -> Report fails BudgetTooSmall | TooLargeForExact | BadRandomNumber | E {
   // The report adds up, and says what the sampler holds.
   claim identical(@roster, old @roster)
-  claim if succeeds { result.describes(@roster) and @backs(result) }
+  claim if succeeds { result.describes(@roster) }
+  claim if succeeds { @backs(result) }
 
   // If the sampler has only had this score function, the report is true of that too.
   claim if (old self).agrees_with(score) { @agrees_with(score) }
@@ -122,9 +123,8 @@ pub fn Sampler.run<E>(
   // The run keeps its budget, and stops for the reason that it gives.
   claim @cache.extends(old @cache) and @cache.kept_budget(old @cache, options.max_scores)
   claim @tally.pairs <= max(options.max_pairs, old @tally.pairs)
-  claim if succeeds {
-    result.stopped_rightly(options) and result.has_width(options.range_width)
-  }
+  claim if succeeds { result.stopped_rightly(options) }
+  claim if succeeds { result.has_width(options.range_width) }
 
   // No subset is scored twice. `score` takes a Subset, so it's only called through the cache.
   claim before cache.ask(_, asked, _) { (old @cache).has_yet_to_score(asked) } except [score]
@@ -137,8 +137,10 @@ pub fn Sampler.run<E>(
   claim if orders.are_in_range(below) { never fails BadRandomNumber }
   claim if not is_half_started(old self) {
     (fails BudgetTooSmall) == options.is_too_small_for(@roster)
-      and if succeeds or is_refused or fails BadRandomNumber(_) { not is_half_started(self) }
   }
+
+  spec no_score_failed = succeeds or is_refused or fails BadRandomNumber
+  claim if no_score_failed and not is_half_started(old self) { not is_half_started(self) }
 
   // What a refusal says is needed is enough for the next run.
   claim if fails BudgetTooSmall { needed } { @is_sure_to_accept(needed, options.method) }
@@ -254,13 +256,14 @@ fn Sampler.pending_or_drawn_order(edit self, below: fn(Int) -> Int) -> List<Size
 
 fn Sampler.sampled_report(self, stop: Stop, options: Options) -> Report {
   require @tally.pairs > 0
-  claim result.adds_up() and result.shares.size == @roster.size()
-  claim result.sums_teams(@roster)
+  proved require stop is not :exact
+
+  // `run` could prove this for itself, but takes minutes longer to.
+  claim result.describes(@roster) and @backs(result)
   claim result.has_width(options.range_width)
   claim result.subsets_scored == @cache.scores.size and result.orders == 2 * @tally.pairs
   claim every index, share in result.shares {
-    share.name == @roster.names[index]
-      and shares.reports(share, @tally.contributors[index], options.range_width)
+    shares.reports(share, @tally.contributors[index], options.range_width)
   }
 
   contributors = List.filled_by(@roster.size(), at => {
