@@ -93,7 +93,7 @@ The compiler proves these for any roster, budget and mix of methods, however a s
 - Whole shares add up, in all and in each team, and each is less than one away from its fraction. They're the nearest numbers whenever those add up. A run's report never gives them for a roster with other contributors or teams.
 - A subset's `has`, `has_index` and `indexes` are right, `share(name)` finds the right share, and `ranked()` puts the largest first.
 
-The proofs cover score and random functions that edit nothing and use no ports, the demo's functions, and stand-ins that give any sequence of scores, failures and numbers. To prove a rule for your own, repeat its claim on the function that calls the package, as in `claim if succeeds { result.adds_up() }`.
+The proofs cover score and random functions that edit nothing and use no ports, the demo's functions, and stand-ins that give any sequence of scores, failures and numbers. To try proving a rule for your own, repeat its claim on the function that calls the package, as in `claim if succeeds { result.adds_up() }`. The prover may not find that proof, and for the shop above it doesn't.
 
 If either function does edit something, as `n => rng.below(n)` does, or uses a port, less is proved. The end scores, the zeros and the exact means are then proved of the scores that the sampler kept, which are every answer that your function gave. That a number in range is never refused is then only tested.
 
